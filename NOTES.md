@@ -1,0 +1,15 @@
+# Notes
+
+## Open questions
+- **Should a scan that has slowed down speed up again?** SPEC.md only says that it slows. Nothing may be captured during a change of speed, so speeding up would cost a stop of its own. For now a scan stays slow to its end, and the next one starts at full speed.
+- **Should a dead sensor cell be painted over?** Filling it in from its neighbors would put invented pixels in a photograph. For now calibration fails, and names the cell.
+- **How is a line exposed?** A scan that slows down has to match one that doesn't, so the exposure can't depend on the speed. The driver assumes a lamp that gives each line one short flash, which is always the same.
+
+## Rules that must always hold
+1. I get every row of my picture exactly once, from top to bottom.
+2. The red, green and blue of a row all come from the same place on the film.
+3. With noise off, a scan that was interrupted is exactly the one that I'd have got without interruptions.
+4. No row is captured while the carriage is speeding up, slowing down or taking up the gear slack.
+5. An even patch of film comes out even, however much the sensor's cells differ.
+6. A scan holds only a few lines in memory, however long the slide or slow my computer.
+7. The motor is never asked for more than it can do, and the carriage never hits the end of its rail.
