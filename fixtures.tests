@@ -1,0 +1,29 @@
+// A small scanner and a slide, which the tests share.
+
+import ./device { Color, Datasheet, Motor }
+
+pub const small_scanner = Datasheet {
+  motor: Motor {
+    start_speed: 200,
+    top_speed: 1000,
+    acceleration: 60_000,
+    slack: 12,
+    settle_steps: 3,
+    travel: 400,
+  },
+  dpi: 1200,
+  cells: 6,
+  min_response: 4000,
+  row_gap: 4,
+  steps_per_line: 2,
+  dark_strip_at: 20,
+  white_strip_at: 60,
+  strip_lines: 16,
+  film_at: 100,
+  film_lines: 120,
+}
+
+// A slide on which every pixel is far from its neighbors in every color, so that any mix-up shows.
+pub fn confetti(x: Int, y: Int, color: Color) -> u16 {
+  u16((x * 7919 + y * 25_033 + Int(color) * 11_003) % 65_536)
+}
