@@ -1,0 +1,61 @@
+import ../fixtures { confetti, small_scanner }
+import ../simulator { Quirks, Simulator }
+
+type Slack = Int where 0 <= it <= 12
+type Pitch = Int where 1 <= it <= 8
+
+// Runs a sweep to its end, and returns where the carriage really was at each capture. Each item of
+// `spells` says how much room the buffer has, and for how long. After those it has plenty.
+fn Sweep.finish(edit self, edit scanner: Simulator, spells: [(Room, u8)] = []) -> List<Int> {
+  rooms = spells.flat_map(((room, length)) => List.filled(length, room))
+  var positions = List<Int>(), turn = 0
+  while @phase != :parked {
+    is_captured = with Device = edit scanner { @advance(rooms.get(turn) else :plenty) }
+    if is_captured { positions.push(scanner.position) }
+    turn += 1
+  }
+
+  expect scanner.violations == [] and scanner.speed == 0
+  positions
+}
+
+test "lines are evenly spaced, whenever the buffer fills" (
+  spells: List<(Room, u8)>,
+  slack: Slack,
+  pitch: Pitch,
+) {
+  var scanner = Simulator(confetti, small_scanner, Quirks { slack })
+  var sweep = with Device = edit scanner { Sweep.start(50, pitch, 40) }
+  expect sweep.finish(edit scanner, spells) == List.filled_by(40, line => 50 + line * pitch)
+}
+
+test "a full buffer backs the carriage up, and it waits there for plenty of room" {
+  with Device = Simulator(confetti, small_scanner) {
+    var sweep = Sweep.start(100, 2, 10)
+    while not sweep.advance(:plenty) {}
+    var furthest = 0
+    for _ in 0..100 {
+      expect not sweep.advance(:full)
+      furthest = max(furthest, Device.position)
+    }
+
+    // It misses the line at 102, brakes for 8 steps, and reverses for 24, of which 12 are slack.
+    expect furthest == 110 and sweep.carriage.position == 86 and Device.position == 98
+    for _ in 0..100 { expect not sweep.advance(:little) }
+    expect sweep.phase == :waiting
+    while not sweep.advance(:plenty) {}
+    expect Device.position == 102 and Device.speed == 1000
+  }
+}
+
+test "a sweep may use the whole rail, and no more" {
+  var scanner = Simulator(confetti, small_scanner)
+  var sweep = with Device = edit scanner {
+    expect Sweep.start(15, 1, 1) fails :rail_too_short
+    expect Sweep.start(16, 377, 2) fails :rail_too_short
+    expect Device.steps == 0
+    Sweep.start(16, 376, 2)
+  }
+
+  expect sweep.finish(edit scanner) == [16, 392]
+}
