@@ -1,0 +1,47 @@
+import ../fixtures { confetti, small_scanner }
+import ../simulator { Quirks, Simulator }
+
+fn measure_with(quirks: Quirks) -> Calibration {
+  with Device = Simulator(confetti, small_scanner, quirks) {
+    calibration = Calibration.measure()
+    expect Device.violations == [] and Device.speed == 0
+    calibration
+  }
+}
+
+// Drives the simulator by hand, without the driver.
+fn readings_at(position: Int, color: Color, seed: Int) -> List<u16> {
+  with Device = Simulator(confetti, small_scanner, Quirks { seed }) {
+    var readings = List.filled(6, u16(0))
+    for _ in 0..position { Device.step(:forward, 200) }
+    Device.capture()
+    Device.read_out(color, edit readings)
+    readings
+  }
+}
+
+test "each cell's levels are what it reads in the middle of the strips" (seed: Int) {
+  (color, lag) = each((Color.red, 0), (Color.green, 8), (Color.blue, 16))
+  calibration = measure_with(Quirks { seed })
+  expect calibration.cells(color).map(cell => cell.dark) == readings_at(36 + lag, color, seed)
+  expect calibration.cells(color).map(cell => cell.white) == readings_at(76 + lag, color, seed)
+}
+
+test "averaging takes out most of the noise" {
+  quiet = measure_with(Quirks {})
+  noisy = measure_with(Quirks { noise: 240 })
+  for color in Color.all {
+    for x, cell in noisy.cells(color) {
+      expect (Int(cell.dark) - quiet.cells(color)[x].dark).abs() < 100
+      expect (Int(cell.white) - quiet.cells(color)[x].white).abs() < 100
+    }
+  }
+}
+
+test "a cell that can't be evened out is named" {
+  expect measure_with(Quirks { defect: :dead_cell(:green, 4) }) fails BadCell.dead(:green, 4)
+  expect measure_with(Quirks { defect: :saturated_cell(:blue, 0) }) fails BadCell.saturated(
+    :blue,
+    0,
+  )
+}
