@@ -1,5 +1,6 @@
 import ../fixtures { confetti, small_scanner }
 import ../simulator { Simulator }
+import ./calibration { calibrate }
 
 type Gap = Int where 0 <= it <= 4
 type Capacity = Int where 1 <= it <= 5
@@ -27,7 +28,7 @@ test "rows come out whole and in order, however captures and reads take turns" (
 ) {
   var sheet = copy small_scanner
   sheet.row_gap = gap
-  calibration = with Device = Simulator(confetti, sheet) { Calibration.measure() }
+  calibration = with Device = Simulator(confetti, sheet) { calibrate() }
   var aligner = Aligner(calibration, Columns { first: 1, stride: 2, count: 3 }, rows, gap, capacity)
   with Device = Simulator(confetti, sheet) {
     for _ in 0..98 { Device.step(:forward, 200) }
@@ -56,7 +57,7 @@ test "rows come out whole and in order, however captures and reads take turns" (
 }
 
 test "there's plenty of room until the buffer is over half full" {
-  calibration = with Device = Simulator(confetti, small_scanner) { Calibration.measure() }
+  calibration = with Device = Simulator(confetti, small_scanner) { calibrate() }
   var aligner = Aligner(calibration, Columns { first: 0, stride: 1, count: 6 }, 50, 1, 4)
   var rooms = List<Room>()
   with Device = Simulator(confetti, small_scanner) {

@@ -22,7 +22,7 @@ pub BadCell is Shown {
 }
 
 // Runs the carriage over both strips. It averages all of each strip's lines, to cancel out noise.
-pub fn Calibration.measure() -> Calibration fails Fault | BadCell uses Device {
+pub fn calibrate() -> Calibration fails Fault | BadCell {
   sheet = Device.datasheet()
   darks = average_strip(sheet, sheet.dark_strip_at)
   whites = average_strip(sheet, sheet.white_strip_at)

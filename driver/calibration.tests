@@ -3,7 +3,7 @@ import ../simulator { Quirks, Simulator }
 
 fn measure_with(quirks: Quirks) -> Calibration {
   with Device = Simulator(confetti, small_scanner, quirks) {
-    calibration = Calibration.measure()
+    calibration = calibrate()
     expect Device.violations == [] and Device.speed == 0
     calibration
   }

@@ -1,0 +1,168 @@
+import ./device { Color, Motor }
+import ./fixtures { confetti, small_scanner }
+import ./simulator { Quirks, Simulator }
+
+// Each row's three lines.
+type Picture = List<List<List<u16>>>
+
+fn Scan.take_row_into(edit self, edit picture: Picture) -> Bool {
+  @take_row(row => {
+    expect row.index == picture.size
+    picture.push([copy row.red, copy row.green, copy row.blue])
+  })
+}
+
+// Runs a scan to its end. After each row, the computer is busy for the next of `delays` turns.
+fn Scan.finish(edit self, delays: [u8] = []) -> Picture {
+  var picture: Picture = [], busy_for = 0
+  while not @is_done() {
+    @advance()
+    if busy_for > 0 {
+      busy_for -= 1
+    } else if @take_row_into(edit picture) and not delays.is_empty() {
+      busy_for = delays[picture.size % delays.size]
+    }
+  }
+
+  picture
+}
+
+fn scan_confetti(
+  settings: Settings = Settings {},
+  delays: [u8] = [],
+  sheet: Datasheet = small_scanner,
+  quirks: Quirks = Quirks {},
+) -> Picture {
+  with Device = Simulator(confetti, sheet, quirks) {
+    var scan = Scan.start(calibrate(), settings)
+    picture = scan.finish(delays)
+    expect picture.size == scan.height() and picture[0][0].size == scan.width()
+    expect Device.violations == [] and Device.speed == 0
+    picture
+  }
+}
+
+// How far the worst sample is from the film itself, out of 65,535. Rounding accounts for up to 3.
+fn worst_error(picture: Picture, left: Int = 0, top: Int = 0, stride: Int = 1) -> Int {
+  var worst = 0
+  for y, row in picture {
+    for color in Color.all {
+      for x, shade in row[Int(color)] {
+        worst =
+          max(worst, (Int(shade) - confetti(left + x * stride, top + y * stride, color)).abs())
+      }
+    }
+  }
+
+  worst
+}
+
+test "a scan shows what's on the film" {
+  picture = scan_confetti()
+  expect picture.size == 120 and worst_error(picture) <= 3
+}
+
+test "a scan that stops for every row matches one that never stops" {
+  expect scan_confetti(Settings { buffer_rows: 1 }, delays: [255]) == scan_confetti()
+}
+
+test "a noisy scan stays close to the film, even across stops" {
+  expect 3 < worst_error(scan_confetti(delays: [40], quirks: Quirks { noise: 100 })) < 300
+}
+
+test "gears that are looser than their datasheet do leave seams" {
+  with Device = Simulator(confetti, small_scanner, Quirks { slack: 20 }) {
+    calibration = calibrate()
+    var smooth = Scan.start(calibration)
+    expect worst_error(smooth.finish()) <= 3
+    var interrupted = Scan.start(calibration)
+    expect worst_error(interrupted.finish([40])) > 10_000
+  }
+}
+
+test "a row that the computer fails to receive is offered again" {
+  with Device = Simulator(confetti, small_scanner) {
+    var scan = Scan.start(calibrate())
+    for _ in 0..200 { scan.advance() }
+    expect scan.take_row(_ => fail Fault.jammed) fails :jammed
+    expect scan.finish() == scan_confetti()
+  }
+}
+
+test "a calibration from another kind of scanner is refused" {
+  calibration = with Device = Simulator(confetti, small_scanner) { calibrate() }
+  with Device = Simulator(confetti) {
+    expect Scan.start(calibration) fails BadSettings.other_scanner
+  }
+}
+
+type Small = Int where 0 <= it <= 3
+type Medium = Int where 0 <= it <= 30
+
+// The choices that make up a random scanner. Its rail has no step to spare at either end.
+data Design {
+  speeds: Small,
+  slack: Medium,
+  tightness: Medium,
+  settling: Small,
+  stride: Small,
+  gap: Small,
+  gearing: Small,
+  left_at: Medium,
+}
+
+fn Design.sheet(self) -> Datasheet {
+  top_speed = 200 + 300 * @speeds
+  ramp_steps = (top_speed * top_speed - 200 * 200).ceil_div(100_000)
+  row_gap = @gap * (@stride + 1)
+  steps_per_line = @gearing + 1
+  dark_strip_at = max(ramp_steps, @slack) + @settling + 2
+  film_at = dark_strip_at + 4 * steps_per_line
+  Datasheet {
+    motor: Motor {
+      start_speed: 200,
+      top_speed,
+      acceleration: 50_000,
+      slack: @slack,
+      settle_steps: @settling + 1,
+      travel: film_at + (39 + 2 * row_gap) * steps_per_line + ramp_steps,
+    },
+    dpi: 1200,
+    cells: 6,
+    min_response: 4000,
+    row_gap,
+    steps_per_line,
+    dark_strip_at,
+    white_strip_at: dark_strip_at + 2 * steps_per_line,
+    strip_lines: 2,
+    film_at,
+    film_lines: 40,
+  }
+}
+
+test "on any scanner, an interrupted scan matches an uninterrupted one and the film" (
+  design: Design,
+  seed: Int,
+  left: Small,
+  top: Medium,
+  spare_rows: Small,
+  delays: List<u8>,
+) {
+  stride = design.stride + 1
+  quirks = Quirks {
+    seed,
+    slack: max(design.slack - design.tightness, 0),
+    starts_at: design.left_at,
+  }
+
+  settings = Settings {
+    dpi: 1200 / stride,
+    area: Area { left, top, width: 6 - left, height: 40 - top },
+    buffer_rows: 1 + spare_rows,
+  }
+
+  picture = scan_confetti(settings, delays, design.sheet(), quirks)
+  expect picture == scan_confetti(settings, [], design.sheet(), quirks)
+  expect picture.size == (40 - top).ceil_div(stride)
+  expect worst_error(picture, left, top, stride) <= 3
+}
