@@ -6,6 +6,7 @@ pub module
 import ./device { Datasheet, Device, Fault }
 import ./driver/aligner { Aligner }
 import ./driver/calibration
+import ./driver/ramp
 import ./driver/settings { Plan }
 import ./driver/stagger
 import ./driver/sweep { Sweep }
@@ -70,3 +71,9 @@ pub fn Scan.width(self) -> Size { @aligner.columns.count }
 pub fn Scan.height(self) -> Size { @aligner.rows }
 pub fn Scan.rows_taken(self) -> Size { @aligner.delivered }
 pub fn Scan.phase(self) -> Phase { @sweep.phase }
+
+// How many times a full buffer has stopped the carriage.
+pub fn Scan.stops(self) -> Size { @sweep.pace.stops }
+
+// The speed that lines are now captured at, in motor steps per second.
+pub fn Scan.speed(self) -> Int { ramp.speed_at(@sweep.carriage.motor, @sweep.pace.level) }

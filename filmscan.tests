@@ -1,6 +1,6 @@
 import ./device { Color, Motor }
 import ./fixtures { confetti, small_scanner }
-import ./simulator { Quirks, Simulator }
+import ./simulator { Quirks, Simulator, slide_scanner }
 
 // Each row's three lines.
 type Picture = List<List<List<u16>>>
@@ -94,6 +94,34 @@ test "a calibration from another kind of scanner is refused" {
   with Device = Simulator(confetti) {
     expect Scan.start(calibration) fails BadSettings.other_scanner
   }
+}
+
+// Scans 2,000 rows for a computer that takes `time_per_row` over each, by the simulator's clock.
+fn scan_for_computer(time_per_row: Duration) -> Scan {
+  with Device = Simulator(confetti, Datasheet { ..slide_scanner, cells: 1 }) {
+    area = Area { left: 0, top: 0, width: 1, height: 2000 }
+    var scan = Scan.start(calibrate(), Settings { area }), picture: Picture = [], ready_at = 0s
+    while not scan.is_done() {
+      scan.advance()
+      if Device.elapsed >= ready_at and scan.take_row_into(edit picture) {
+        ready_at = Device.elapsed + time_per_row
+      }
+    }
+
+    expect picture.size == 2000 and worst_error(picture) <= 3 and Device.violations == []
+    scan
+  }
+}
+
+test "a computer that keeps up gets top speed and no stops" {
+  scan = scan_for_computer(2ms)
+  expect scan.stops() == 0 and scan.speed() == 2000
+}
+
+test "a scan slows until the computer keeps up, and then stops no more" {
+  // This computer can follow 1,000 steps a second, and the speeds are 2,000, 1,428, 1,000 and 721.
+  scan = scan_for_computer(4ms)
+  expect scan.stops() == 6 and scan.speed() == 1000
 }
 
 type Small = Int where 0 <= it <= 3

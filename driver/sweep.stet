@@ -5,7 +5,8 @@
 
 import ../device { Device, Fault, PositiveFigure }
 import ./carriage { Carriage, run_up }
-import ./ramp { Level }
+import ./pace { Pace }
+import ./ramp
 
 // How much of the buffer is free. A running carriage needs only a little, but one that has stopped
 // waits for plenty, or it would have to stop again at once.
@@ -23,7 +24,7 @@ pub type Sweep {
   pub readonly first_at: Int,
   pub readonly pitch: Size,  // The steps from one line to the next.
   pub readonly lines: Size,
-  pub readonly level: Level,  // The ramp level that lines are captured at.
+  pub readonly pace: Pace,
   pub readonly captured: Size = 0,
   pub readonly phase: Phase = :positioning,
 }
@@ -36,13 +37,14 @@ pub fn Sweep.start(first_at: Int, pitch: Size, lines: Size) -> Sweep fails Fault
   level = ramp.top_level(motor)
   stops_at = first_at + (lines - 1) * pitch + level - 1
   if first_at < run_up(motor, level) or stops_at > motor.travel { fail Fault.rail_too_short }
-  Sweep { carriage: Carriage.home(), first_at, pitch, lines, level }
+  Sweep { carriage: Carriage.home(), first_at, pitch, lines, pace: Pace(level) }
 }
 
 // Takes at most one step of the motor, and returns whether a line was captured at the end of it.
 pub fn Sweep.advance(edit self, room: Room) -> Bool fails Fault {
   match @phase {
-    :positioning => @head_for(@next_line_at() - run_up(@carriage.motor, @level), then: :waiting)
+    :positioning =>
+      @head_for(@next_line_at() - run_up(@carriage.motor, @pace.level), then: :waiting)
     :waiting => if room == :plenty { @phase = :running } else { Device.rest() }
     :running => return @run(room)
     :parking => @head_for(0, then: :parked)
@@ -60,9 +62,10 @@ fn Sweep.head_for(edit self, mark: Int, then: Phase) fails Fault {
 }
 
 fn Sweep.run(edit self, room: Room) -> Bool fails Fault {
-  @carriage.run_forward(@level)
+  @carriage.run_forward(@pace.level)
   if @carriage.position < @next_line_at() { return false }
   if room == :full {
+    @pace.note_stop(@captured)
     @phase = :positioning
     return false
   }
