@@ -56,7 +56,8 @@ pub port Device {
   // Whether the home switch is pressed. Home is the first step forward at which it isn't.
   is_behind_home() readonly -> Bool
 
-  // Turns the motor by one step, which ends 1/speed seconds after the one before it.
+  // Turns the motor by one step, which ends 1/speed seconds after the one before it. If it fails,
+  // the motor has stopped.
   step(direction: Direction, speed: PositiveFigure) fails Fault
 
   // Holds the motor still for a moment, after which it may start in either direction.

@@ -51,6 +51,8 @@ pub fn Scan.start(calibration: Calibration, settings: Settings = Settings {}) ->
 
 // Takes at most one step of the motor, and captures a line if one is due. A moving carriage can't
 // wait, so call this again promptly, whether or not the computer is ready for a row.
+//
+// After a fault, the finished rows can still be taken, but every call of this fails again.
 pub fn Scan.advance(edit self) fails Fault uses Device {
   if @sweep.advance(@aligner.room()) { @aligner.store_capture() }
 }
@@ -64,7 +66,10 @@ pub fn Scan.take_row<E>(edit self, receive: fn(Row) fails E) -> Bool fails E {
   true
 }
 
-// Whether the carriage is back home, and every finished row has been taken.
+// Gives up the scan, and returns once the carriage has braked and gone home.
+pub fn Scan.cancel(take self) fails Fault uses Device { @sweep.cancel() }
+
+// Whether the carriage is back home, and every row has been taken.
 pub fn Scan.is_done(self) -> Bool { @sweep.phase == :parked and @aligner.waiting() == 0 }
 
 pub fn Scan.width(self) -> Size { @aligner.columns.count }

@@ -1,6 +1,6 @@
 import ./device { Color, Motor }
 import ./fixtures { confetti, small_scanner }
-import ./simulator { Quirks, Simulator, slide_scanner }
+import ./simulator { Defect, Quirks, Simulator, slide_scanner }
 
 // Each row's three lines.
 type Picture = List<List<List<u16>>>
@@ -94,6 +94,62 @@ test "a calibration from another kind of scanner is refused" {
   with Device = Simulator(confetti) {
     expect Scan.start(calibration) fails BadSettings.other_scanner
   }
+}
+
+type Turns = Int where 0 <= it <= 700
+
+test "a scan can be canceled at any moment, and the next one is unharmed" (
+  turns: Turns,
+  reads: Bool,
+) {
+  with Device = Simulator(confetti, small_scanner) {
+    calibration = calibrate()
+    var scan = Scan.start(calibration)
+    for _ in 0..turns {
+      scan.advance()
+      if reads {
+        _ = scan.take_row(_ => {})
+      }
+    }
+
+    scan.cancel()
+    expect Device.speed == 0 and Device.position <= small_scanner.motor.slack
+    var next = Scan.start(calibration)
+    expect next.finish() == scan_confetti() and Device.violations == []
+  }
+}
+
+test "a fault ends the scan with the motor at rest, and spoils no row" {
+  (defect, fault) =
+    each((Defect.jam(700), Fault.jammed), (Defect.sensor_failure(70), Fault.sensor_failed))
+  with Device = Simulator(confetti, small_scanner, Quirks { defect }) {
+    calibration = calibrate()
+    var scan = Scan.start(calibration, Settings { buffer_rows: 120 }), picture: Picture = []
+    for _ in 0..400 {
+      scan.advance() catch _ { break }
+    }
+
+    expect scan.phase() == :failed(fault) and Device.speed == 0
+
+    // The defect has passed, but the scan doesn't go on.
+    steps = Device.steps
+    while scan.take_row_into(edit picture) {}
+    expect scan.advance() fails _
+    expect not scan.is_done() and Device.steps == steps
+    expect scan.cancel() fails _
+
+    var next = Scan.start(calibration)
+    whole = next.finish()
+    expect whole == scan_confetti() and Device.violations == []
+    expect 0 < picture.size < 120 and picture == whole[..picture.size]
+  }
+}
+
+test "a fault during calibration is reported" {
+  expect scan_confetti(quirks: Quirks { defect: :jam(each(0, 50, 300)) }) fails Fault.jammed
+  expect scan_confetti(quirks: Quirks {
+    defect: :sensor_failure(each(0, 47)),
+  }) fails Fault.sensor_failed
 }
 
 // Scans 2,000 rows for a computer that takes `time_per_row` over each, by the simulator's clock.

@@ -77,6 +77,15 @@ pub fn Carriage.step_toward(edit self, mark: Int) fails Fault {
   if level == 0 { @rest() } else { @step(direction, level) }
 }
 
+pub fn Carriage.move_to(edit self, mark: Int) fails Fault {
+  while not @rests_at(mark) { @step_toward(mark) }
+}
+
+pub fn Carriage.brake(edit self) fails Fault {
+  while @level > 1 { @step(@direction, @level - 1) }
+  @rest()
+}
+
 // Takes one step forward, speeding up until it's at `level`.
 pub fn Carriage.run_forward(edit self, level: Level) fails Fault {
   @step(:forward, min(@level + 1, level))

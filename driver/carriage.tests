@@ -6,10 +6,6 @@ type Slack = Int where 0 <= it <= 12
 
 fn scanner_with(quirks: Quirks) -> Simulator { Simulator(confetti, small_scanner, quirks) }
 
-fn Carriage.move_to(edit self, mark: Int) {
-  while not @rests_at(mark) { @step_toward(mark) }
-}
-
 test "home is the same place from any start, with any slack" {
   with Device = scanner_with(Quirks { starts_at: each(0, 1, 400), slack: each(0, 5, 12) }) {
     expect Carriage.home().rests_at(0)

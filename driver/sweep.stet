@@ -18,6 +18,7 @@ pub type Phase =
   | running      // Going forward, and capturing lines once the run-up is over.
   | parking
   | parked
+  | failed(Fault)
 
 pub type Sweep {
   pub readonly carriage: Carriage,
@@ -42,6 +43,21 @@ pub fn Sweep.start(first_at: Int, pitch: Size, lines: Size) -> Sweep fails Fault
 
 // Takes at most one step of the motor, and returns whether a line was captured at the end of it.
 pub fn Sweep.advance(edit self, room: Room) -> Bool fails Fault {
+  // A fault is final. The motor may have lost steps, so going on could leave a seam.
+  @follow_phase(room) catch fault {
+    @phase = :failed(fault)
+    fail fault
+  }
+}
+
+// Brakes, and takes the carriage home.
+pub fn Sweep.cancel(take self) fails Fault {
+  if @phase is :failed(fault) { fail fault }
+  var carriage = take @carriage
+  carriage.move_to(0)
+}
+
+fn Sweep.follow_phase(edit self, room: Room) -> Bool fails Fault {
   match @phase {
     :positioning =>
       @head_for(@next_line_at() - run_up(@carriage.motor, @pace.level), then: :waiting)
@@ -49,6 +65,7 @@ pub fn Sweep.advance(edit self, room: Room) -> Bool fails Fault {
     :running => return @run(room)
     :parking => @head_for(0, then: :parked)
     :parked => Device.rest()
+    :failed(fault) => fail fault
   }
 
   false
@@ -70,7 +87,11 @@ fn Sweep.run(edit self, room: Room) -> Bool fails Fault {
     return false
   }
 
-  Device.capture()
+  Device.capture() catch fault {
+    @carriage.brake()
+    fail fault
+  }
+
   @captured += 1
   if @captured == @lines { @phase = :parking }
   true
