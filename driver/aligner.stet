@@ -12,6 +12,18 @@ import ./sweep { Room }
 // One row of the picture, from 0 for black to 65,535 for clear film. The top row's index is 0.
 pub data Row { index: Size, red: [u16], green: [u16], blue: [u16] }
 
+// Fills `pixels` with 6 bytes for each pixel: red, green and blue, each with its high byte first,
+// as PPM and PNG files have them.
+pub simd fn Row.write_rgb48(self, edit pixels: [u8]) {
+  require @green.size == @red.size, @blue.size == @red.size, pixels.size == 6 * @red.size
+
+  for x in 0..@red.size {
+    pixels.store_be16(6 * x, @red[x])
+    pixels.store_be16(6 * x + 2, @green[x])
+    pixels.store_be16(6 * x + 4, @blue[x])
+  }
+}
+
 // The cells that a picture is made from: `count` of them, `stride` apart.
 pub data Columns { first: Size, stride: Size, count: Size }
 

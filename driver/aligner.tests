@@ -69,3 +69,10 @@ test "there's plenty of room until the buffer is over half full" {
 
   expect rooms == [:plenty, :plenty, :plenty, :plenty, :little, :full]
 }
+
+test "a row's colors are interleaved, high byte first" {
+  row = Row { index: 0, red: [0x0102, 0x0708], green: [0x0304, 0x090a], blue: [0x0506, 0x0b0c] }
+  var pixels = List.filled(12, u8(0))
+  row.write_rgb48(edit pixels)
+  expect pixels == [1, 2, 3, 4, 5, 6, 7, 8, 9, 10, 11, 12]
+}
