@@ -41,6 +41,7 @@ pub fn Scan.start(calibration: Calibration, settings: Settings = Settings {}) ->
   gap = sheet.row_gap / stride
   Scan {
     sweep: Sweep.start(
+      sheet.motor,
       first_at: sheet.film_at + plan.top * sheet.steps_per_line,
       pitch: stride * sheet.steps_per_line,
       lines: stagger.captures_for(plan.rows, gap),

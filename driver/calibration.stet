@@ -43,8 +43,12 @@ pub fn Calibration.cells(self, color: Color) -> [CellLevels] { @levels[Int(color
 // Returns each cell's mean reading, for each color.
 fn average_strip(sheet: Datasheet, strip_at: Int) -> List<List<u16>> fails Fault {
   lines = sheet.strip_lines
-  var sweep =
-    Sweep.start(strip_at, sheet.steps_per_line, stagger.captures_for(lines, sheet.row_gap))
+  var sweep = Sweep.start(
+    sheet.motor,
+    strip_at,
+    sheet.steps_per_line,
+    stagger.captures_for(lines, sheet.row_gap),
+  )
   var totals = Color.all.map(_ => List.filled(sheet.cells, 0))
   var readings = List.filled(sheet.cells, u16(0))
   while sweep.phase != :parked {

@@ -14,26 +14,25 @@ pub type Carriage {
   pub readonly level: Size,
   pub readonly direction: Direction,
 
-  // The forward steps that may still go into the slack, and the steady ones needed after those.
-  slack_left: Size,
-  shaking_left: Size,
+  // The steps since the last backward one, and the steps in a row that were at this level.
+  pub readonly forward_steps: Size = 0,
+  pub readonly steps_at_level: Size = 0,
 }
+  // There's always enough rail left to stop on.
+  claim 0 <= @position <= @motor.travel
+  claim if @direction == :forward {
+    @position + @level - 1 <= @motor.travel
+  } else {
+    @position >= @level - 1
+  }
 
 // Finds the home switch from wherever the carriage was left. It ends by creeping forward off the
 // switch, so positions don't depend on how much slack the gears really have.
-pub fn Carriage.home() -> Carriage fails Fault {
-  motor = Device.datasheet().motor
+pub fn Carriage.home(motor: Motor) -> Carriage fails Fault {
   Device.rest()
   creep_past_switch(motor, :backward)
   creep_past_switch(motor, :forward)
-  Carriage {
-    motor,
-    position: 0,
-    level: 0,
-    direction: :forward,
-    slack_left: 0,
-    shaking_left: motor.settle_steps,
-  }
+  Carriage { motor, position: 0, level: 0, direction: :forward }
 }
 
 fn creep_past_switch(motor: Motor, direction: Direction) fails Fault {
@@ -56,14 +55,19 @@ pub fn run_up(motor: Motor, level: Level) -> Int {
   max(level, motor.slack + 1) + motor.settle_steps
 }
 
-// Whether the carriage is going forward at a constant speed, with its gears engaged.
-pub fn Carriage.is_steady(self) -> Bool { @shaking_left == 0 }
+// Whether the carriage is going forward at a constant speed, with its gears engaged, and has
+// stopped shaking. The first step after the slack jolts it, as does the first at a new speed.
+pub fn Carriage.is_steady(self) -> Bool {
+  @forward_steps > @motor.slack + @motor.settle_steps and @steps_at_level > @motor.settle_steps
+}
 
 pub fn Carriage.rests_at(self, mark: Int) -> Bool { @level == 0 and @position == mark }
 
 // Makes one move toward resting at `mark`. If the carriage is heading away, or is too fast to stop
 // there, it brakes and comes back.
 pub fn Carriage.step_toward(edit self, mark: Int) fails Fault {
+  proved require 0 <= mark <= @motor.travel
+
   direction: Direction = if @level > 0 {
     @direction
   } else if mark < @position {
@@ -78,6 +82,8 @@ pub fn Carriage.step_toward(edit self, mark: Int) fails Fault {
 }
 
 pub fn Carriage.move_to(edit self, mark: Int) fails Fault {
+  proved require 0 <= mark <= @motor.travel
+
   while not @rests_at(mark) { @step_toward(mark) }
 }
 
@@ -88,23 +94,41 @@ pub fn Carriage.brake(edit self) fails Fault {
 
 // Takes one step forward, speeding up until it's at `level`.
 pub fn Carriage.run_forward(edit self, level: Level) fails Fault {
+  proved require @level == 0 or (@direction == :forward and @level <= level)
+  proved require @position + level <= @motor.travel
+
   @step(:forward, min(@level + 1, level))
 }
 
-fn Carriage.step(edit self, direction: Direction, level: Level) fails Fault {
-  Device.step(direction, ramp.speed_at(@motor, level))
-  is_jolt = direction == :backward or @slack_left > 0 or level != @level
-  @shaking_left = if is_jolt { @motor.settle_steps } else { max(@shaking_left - 1, 0) }
+// Every capture goes through here.
+pub fn Carriage.capture(self) fails Fault {
+  proved require @is_steady()
 
-  // The step after the slack counts as part of it, since that one jerks the carriage into motion.
-  @slack_left = if direction == :backward { @motor.slack + 1 } else { max(@slack_left - 1, 0) }
-  @position += if direction == :backward { -1 } else { 1 }
+  Device.capture()
+}
+
+fn Carriage.step(edit self, direction: Direction, level: Level) fails Fault {
+  // The motor never skips a level of the ramp, reverses while it's turning, or runs out of rail.
+  proved require @level - 1 <= level <= @level + 1
+  proved require @level == 0 or direction == @direction
+  proved require if direction == :forward {
+    @position + level <= @motor.travel
+  } else {
+    @position >= level
+  }
+
+  Device.step(direction, ramp.speed_at(@motor, level))
+  @position += if direction == :forward { 1 } else { -1 }
+  @forward_steps = if direction == :forward { @forward_steps + 1 } else { 0 }
+  @steps_at_level = if level == @level { @steps_at_level + 1 } else { 1 }
   @direction = direction
   @level = level
 }
 
 fn Carriage.rest(edit self) {
+  proved require @level <= 1
+
   Device.rest()
   @level = 0
-  @shaking_left = @motor.settle_steps
+  @steps_at_level = 0
 }

@@ -8,25 +8,25 @@ fn scanner_with(quirks: Quirks) -> Simulator { Simulator(confetti, small_scanner
 
 test "home is the same place from any start, with any slack" {
   with Device = scanner_with(Quirks { starts_at: each(0, 1, 400), slack: each(0, 5, 12) }) {
-    expect Carriage.home().rests_at(0)
+    expect Carriage.home(small_scanner.motor).rests_at(0)
     expect Device.position == 0 and Device.speed == 0 and Device.violations == []
   }
 }
 
 test "homing gives up if the switch is stuck" {
   with Device = scanner_with(Quirks { defect: :stuck_home_switch(each(true, false)) }) {
-    expect Carriage.home() fails :jammed
+    expect Carriage.home(small_scanner.motor) fails :jammed
   }
 
   // Gears that never engage leave the motor free to turn forever.
   with Device = scanner_with(Quirks { slack: 1000 }) {
-    expect Carriage.home() fails :home_not_found
+    expect Carriage.home(small_scanner.motor) fails :home_not_found
     expect Device.speed == 0
   }
 }
 
 test "a move ramps up and down again" with Device = scanner_with(Quirks {}) {
-  var carriage = Carriage.home(), speeds = List<Int>()
+  var carriage = Carriage.home(small_scanner.motor), speeds = List<Int>()
   while not carriage.rests_at(6) {
     carriage.step_toward(6)
     speeds.push(Device.speed)
@@ -37,7 +37,7 @@ test "a move ramps up and down again" with Device = scanner_with(Quirks {}) {
 
 test "changing the mark in mid-move never strains the motor" (moves: List<(Mark, u8)>, last: Mark) {
   with Device = scanner_with(Quirks {}) {
-    var carriage = Carriage.home()
+    var carriage = Carriage.home(small_scanner.motor)
     for (mark, steps) in moves {
       for _ in 0..steps { carriage.step_toward(mark) }
     }
@@ -50,7 +50,7 @@ test "changing the mark in mid-move never strains the motor" (moves: List<(Mark,
 test "after reversing, the run-up is just long enough" (slack: Slack) {
   level = each(1, 5, 9)
   with Device = scanner_with(Quirks { slack }) {
-    var carriage = Carriage.home()
+    var carriage = Carriage.home(small_scanner.motor)
     carriage.move_to(200)
     carriage.move_to(100)
     for _ in 0..run_up(carriage.motor, level) {

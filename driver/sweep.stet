@@ -3,7 +3,7 @@
 // If there's no room for a line when the carriage reaches it, the carriage overshoots, brakes, and
 // backs up to a full run-up before that line. So every line is approached as the first one was.
 
-import ../device { Device, Fault, PositiveFigure }
+import ../device { Device, Fault, Motor }
 import ./carriage { Carriage, run_up }
 import ./pace { Pace }
 import ./ramp
@@ -29,20 +29,56 @@ pub type Sweep {
   pub readonly captured: Size = 0,
   pub readonly phase: Phase = :positioning,
 }
+  claim @pitch > 0 and @captured <= @lines
+  claim @first_at >= run_up(@carriage.motor, @pace.level)
+  claim @first_at + (@lines - 1) * @pitch + @pace.level - 1 <= @carriage.motor.travel
+  claim match @phase {
+    :positioning => @captured < @lines
+    :waiting | :running =>
+      @captured < @lines and will_be_steady(@carriage, @pace.level, @first_at + @captured * @pitch)
+    :parking | :parked => @captured == @lines
+    :failed(_) => true
+  }
+
+// Whether a carriage that runs forward from here, speeding up to `level`, is steady by `line_at`.
+spec fn will_be_steady(carriage: Carriage, level: Int, line_at: Int) -> Bool {
+  motor = carriage.motor
+  ahead = line_at - carriage.position
+  steps_at_level = if carriage.level == level {
+    carriage.steps_at_level + ahead
+  } else {
+    ahead - (level - carriage.level) + 1
+  }
+
+  ahead > 0
+    and (carriage.level == 0 or (carriage.direction == :forward and carriage.level <= level))
+    and carriage.forward_steps + ahead > motor.slack + motor.settle_steps
+    and steps_at_level > motor.settle_steps
+}
 
 // Homes the carriage, once it's sure that the whole trip fits on the rail.
-pub fn Sweep.start(first_at: Int, pitch: Size, lines: Size) -> Sweep fails Fault {
+pub fn Sweep.start(motor: Motor, first_at: Int, pitch: Size, lines: Size) -> Sweep fails Fault {
   require pitch > 0, lines > 0
 
-  motor = Device.datasheet().motor
   level = ramp.top_level(motor)
   stops_at = first_at + (lines - 1) * pitch + level - 1
   if first_at < run_up(motor, level) or stops_at > motor.travel { fail Fault.rail_too_short }
-  Sweep { carriage: Carriage.home(), first_at, pitch, lines, pace: Pace(level) }
+  Sweep { carriage: Carriage.home(motor), first_at, pitch, lines, pace: Pace(level) }
 }
 
 // Takes at most one step of the motor, and returns whether a line was captured at the end of it.
 pub fn Sweep.advance(edit self, room: Room) -> Bool fails Fault {
+  // Each line is captured at a steady speed, and at a place that doesn't depend on any stop.
+  claim never uses Device.capture except [Carriage.capture]
+  claim before Carriage.capture(carriage) {
+    carriage.is_steady() and carriage.position == old @first_at + old @captured * old @pitch
+  }
+
+  // It reports every capture, and makes none that there's no room for.
+  claim if succeeds { Device.capture.calls.size == Int(result) }
+  claim @captured == old @captured + Int(succeeds and result)
+  claim if room == :full { Device.capture never called }
+
   // A fault is final. The motor may have lost steps, so going on could leave a seam.
   @follow_phase(room) catch fault {
     @phase = :failed(fault)
@@ -50,20 +86,28 @@ pub fn Sweep.advance(edit self, room: Room) -> Bool fails Fault {
   }
 }
 
-// Brakes, and takes the carriage home.
-pub fn Sweep.cancel(take self) fails Fault {
+// Cuts the sweep short at the lines that it has, and returns once the carriage is home.
+pub fn Sweep.cancel(edit self) fails Fault {
   if @phase is :failed(fault) { fail fault }
-  var carriage = take @carriage
-  carriage.move_to(0)
+  @lines = @captured
+  @phase = :parking
+  @carriage.move_to(0)
+  @phase = :parked
 }
 
 fn Sweep.follow_phase(edit self, room: Room) -> Bool fails Fault {
   match @phase {
-    :positioning =>
-      @head_for(@next_line_at() - run_up(@carriage.motor, @pace.level), then: :waiting)
+    :positioning => {
+      mark = @next_line_at() - run_up(@carriage.motor, @pace.level)
+      @carriage.step_toward(mark)
+      if @carriage.rests_at(mark) { @phase = :waiting }
+    }
     :waiting => if room == :plenty { @phase = :running } else { Device.rest() }
     :running => return @run(room)
-    :parking => @head_for(0, then: :parked)
+    :parking => {
+      @carriage.step_toward(0)
+      if @carriage.rests_at(0) { @phase = :parked }
+    }
     :parked => Device.rest()
     :failed(fault) => fail fault
   }
@@ -73,21 +117,20 @@ fn Sweep.follow_phase(edit self, room: Room) -> Bool fails Fault {
 
 fn Sweep.next_line_at(self) -> Int { @first_at + @captured * @pitch }
 
-fn Sweep.head_for(edit self, mark: Int, then: Phase) fails Fault {
-  @carriage.step_toward(mark)
-  if @carriage.rests_at(mark) { @phase = then }
-}
-
 fn Sweep.run(edit self, room: Room) -> Bool fails Fault {
+  proved require @phase == :running
+
+  line_at = @next_line_at()
   @carriage.run_forward(@pace.level)
-  if @carriage.position < @next_line_at() { return false }
+  if @carriage.position < line_at { return false }
   if room == :full {
     @pace.note_stop(@captured)
     @phase = :positioning
     return false
   }
 
-  Device.capture() catch fault {
+  @carriage.capture() catch fault {
+    @phase = :failed(fault)
     @carriage.brake()
     fail fault
   }

@@ -25,13 +25,13 @@ test "lines are evenly spaced, whenever the buffer fills" (
   pitch: Pitch,
 ) {
   var scanner = Simulator(confetti, small_scanner, Quirks { slack })
-  var sweep = with Device = edit scanner { Sweep.start(50, pitch, 40) }
+  var sweep = with Device = edit scanner { Sweep.start(small_scanner.motor, 50, pitch, 40) }
   expect sweep.finish(edit scanner, spells) == List.filled_by(40, line => 50 + line * pitch)
 }
 
 test "a full buffer backs the carriage up, and it waits there for plenty of room" {
   with Device = Simulator(confetti, small_scanner) {
-    var sweep = Sweep.start(100, 2, 10)
+    var sweep = Sweep.start(small_scanner.motor, 100, 2, 10)
     while not sweep.advance(:plenty) {}
     var furthest = 0
     for _ in 0..100 {
@@ -51,10 +51,10 @@ test "a full buffer backs the carriage up, and it waits there for plenty of room
 test "a sweep may use the whole rail, and no more" {
   var scanner = Simulator(confetti, small_scanner)
   var sweep = with Device = edit scanner {
-    expect Sweep.start(15, 1, 1) fails :rail_too_short
-    expect Sweep.start(16, 377, 2) fails :rail_too_short
+    expect Sweep.start(small_scanner.motor, 15, 1, 1) fails :rail_too_short
+    expect Sweep.start(small_scanner.motor, 16, 377, 2) fails :rail_too_short
     expect Device.steps == 0
-    Sweep.start(16, 376, 2)
+    Sweep.start(small_scanner.motor, 16, 376, 2)
   }
 
   expect sweep.finish(edit scanner) == [16, 392]
