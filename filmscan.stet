@@ -30,10 +30,20 @@ pub fn resolutions(sheet: Datasheet) -> List<Int> { settings.resolutions(sheet) 
 // A scan in progress. It counts the motor's steps, so nothing else may use the device until it
 // ends.
 pub unique type Scan { sweep: Sweep, aligner: Aligner }
+  claim @aligner.captures == @sweep.captured
+  claim @sweep.lines == @aligner.rows + 2 * @aligner.gap
 
 // Homes the carriage, and sets aside all the memory that the scan will use.
 pub fn Scan.start(calibration: Calibration, settings: Settings = Settings {}) -> Scan
     fails BadSettings | Fault uses Device {
+  // In `gap` captures, each color's row moves exactly to where the one before it was.
+  claim if succeeds {
+    result.aligner.gap * result.sweep.pitch
+      == calibration.sheet.row_gap * calibration.sheet.steps_per_line
+  }
+
+  claim if succeeds { result.rows_taken() == 0 }
+
   sheet = Device.datasheet()
   if sheet != calibration.sheet { fail BadSettings.other_scanner }
   plan = Plan(settings, sheet)
@@ -55,12 +65,17 @@ pub fn Scan.start(calibration: Calibration, settings: Settings = Settings {}) ->
 //
 // After a fault, the finished rows can still be taken, but every call of this fails again.
 pub fn Scan.advance(edit self) fails Fault uses Device {
+  claim @rows_taken() == (old self).rows_taken() and @height() == (old self).height()
+
   if @sweep.advance(@aligner.room()) { @aligner.store_capture() }
 }
 
 // Lends the next row to `receive`, if one is ready, and returns whether it did. If `receive` fails,
 // the row isn't lost, and the next call offers it again.
 pub fn Scan.take_row<E>(edit self, receive: fn(Row) fails E) -> Bool fails E {
+  claim if succeeds { result == (old @aligner.waiting() > 0) }
+  claim @rows_taken() == (old self).rows_taken() + Int(succeeds and result)
+
   row = @aligner.next_row() else return false
   receive(row)
   @aligner.release_row()
@@ -71,7 +86,11 @@ pub fn Scan.take_row<E>(edit self, receive: fn(Row) fails E) -> Bool fails E {
 pub fn Scan.cancel(take self) fails Fault uses Device { @sweep.cancel() }
 
 // Whether the carriage is back home, and every row has been taken.
-pub fn Scan.is_done(self) -> Bool { @sweep.phase == :parked and @aligner.waiting() == 0 }
+pub fn Scan.is_done(self) -> Bool {
+  claim result == (@phase() == :parked and @rows_taken() == @height())
+
+  @sweep.phase == :parked and @aligner.waiting() == 0
+}
 
 pub fn Scan.width(self) -> Size { @aligner.columns.count }
 pub fn Scan.height(self) -> Size { @aligner.rows }

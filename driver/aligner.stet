@@ -1,12 +1,9 @@
 // The scanner's memory. It holds each color of a row until the other two have been over the same
 // place, and then holds the row until the computer takes it.
-//
-// A line is corrected straight into the slot that the computer reads it from, and is never moved.
 
-import ../device { Color, Device }
 import ./calibration { Calibration }
-import ./correction { Correction }
-import ./stagger
+import ./channel { Channel, Columns }
+import ./stagger { line_under }
 import ./sweep { Room }
 
 // One row of the picture, from 0 for black to 65,535 for clear film. The top row's index is 0.
@@ -24,14 +21,10 @@ pub simd fn Row.write_rgb48(self, edit pixels: [u8]) {
   }
 }
 
-// The cells that a picture is made from: `count` of them, `stride` apart.
-pub data Columns { first: Size, stride: Size, count: Size }
-
-// A ring of one color's lines. A color that reaches the film earlier needs a longer one.
-type Channel { correction: Correction, slots: List<List<u16>> }
-
 pub type Aligner {
-  channels: List<Channel>,
+  red: Channel,
+  green: Channel,
+  blue: Channel,
   readings: List<u16>,
   pub readonly columns: Columns,
   pub readonly rows: Size,
@@ -39,6 +32,17 @@ pub type Aligner {
   pub readonly capacity: Size,  // The most finished rows that can wait for the computer.
   pub readonly captures: Size = 0,
   pub readonly delivered: Size = 0,
+}
+  claim 0 <= max(@captures - 2 * @gap, 0) - @delivered <= @capacity
+  claim @captures <= @rows + 2 * @gap
+  claim @red.color == :red and @green.color == :green and @blue.color == :blue
+  claim @lags(@red, 0) and @lags(@green, @gap) and @lags(@blue, 2 * @gap)
+
+// Whether a channel that's `lag` captures behind red holds every row that it has seen and that's
+// still to be delivered, each from the capture in which it was over that row.
+spec fn Aligner.lags(self, channel: Channel, lag: Int) -> Bool {
+  channel.depth == @capacity + 2 * @gap - lag
+    and every row in @delivered..min(@captures - lag, @rows) { channel.source(row) == row + lag }
 }
 
 pub fn Aligner.new(
@@ -50,19 +54,18 @@ pub fn Aligner.new(
 ) -> Aligner {
   require capacity > 0
 
-  channels = Color.all.map(color => {
-    cells = calibration.cells(color)
-    Channel {
-      correction: Correction(List.filled_by(columns.count, x => cells[columns.cell(x)])),
-      slots: List.filled(capacity + (2 - Int(color)) * gap, List.filled(columns.count, u16(0))),
-    }
-  })
-
-  readings = List.filled(calibration.sheet.cells, u16(0))
-  Aligner { channels, readings, columns, rows, gap, capacity }
+  Aligner {
+    // A color that reaches the film earlier has longer to wait for the others.
+    red: Channel(:red, calibration, columns, depth: capacity + 2 * gap),
+    green: Channel(:green, calibration, columns, depth: capacity + gap),
+    blue: Channel(:blue, calibration, columns, depth: capacity),
+    readings: List.filled(calibration.sheet.cells, u16(0)),
+    columns,
+    rows,
+    gap,
+    capacity,
+  }
 }
-
-fn Columns.cell(self, x: Int) -> Int { @first + x * @stride }
 
 // The number of rows that have all three colors, and haven't been taken.
 pub fn Aligner.waiting(self) -> Int { max(@captures - 2 * @gap, 0) - @delivered }
@@ -74,29 +77,42 @@ pub fn Aligner.room(self) -> Room {
 
 // Reads the latest capture from the sensor, and files each color under the row that it saw.
 pub fn Aligner.store_capture(edit self) {
-  require @waiting() < @capacity
+  proved require @waiting() < @capacity, @captures < @rows + 2 * @gap
 
-  for color in Color.all {
-    row = stagger.line_under(color, @captures, @gap, @rows) else continue
-    Device.read_out(color, edit @readings)
-    gather(@columns, edit @readings)
-    @channels[Int(color)].store(row, @readings[@columns.first..][..@columns.count])
+  if line_under(:red, @captures, @gap, @rows) is some(row) {
+    @red.read(row, @captures, edit @readings)
+  }
+
+  if line_under(:green, @captures, @gap, @rows) is some(row) {
+    @green.read(row, @captures, edit @readings)
+  }
+
+  if line_under(:blue, @captures, @gap, @rows) is some(row) {
+    @blue.read(row, @captures, edit @readings)
   }
 
   @captures += 1
 }
 
-// Moves the columns' readings together, so that they follow the first one.
-fn gather(columns: Columns, edit readings: [u16]) {
-  if columns.stride == 1 { return }
-  for x in 1..columns.count { readings[columns.first + x] = readings[columns.cell(x)] }
-}
-
 // The oldest finished row, which stays the same until it's released.
 pub fn Aligner.next_row(self) -> Row? {
+  claim (result is not none) == (@waiting() > 0)
+  claim if result is some(row) { row.index == @delivered and row.index < @rows }
+
+  // Each color was captured `gap` captures after the one before, when it had reached the same
+  // place.
+  claim if result is some(row) {
+    row.red == @red.line(row.index)
+      and @red.source(row.index) == row.index
+      and row.green == @green.line(row.index)
+      and @green.source(row.index) == row.index + @gap
+      and row.blue == @blue.line(row.index)
+      and @blue.source(row.index) == row.index + 2 * @gap
+  }
+
   if @waiting() == 0 { return none }
   index = @delivered
-  Row { index, red: @line(:red, index), green: @line(:green, index), blue: @line(:blue, index) }
+  Row { index, red: @red.line(index), green: @green.line(index), blue: @blue.line(index) }
 }
 
 // Frees the oldest finished row's slots for later captures.
@@ -104,13 +120,4 @@ pub fn Aligner.release_row(edit self) {
   require @waiting() > 0
 
   @delivered += 1
-}
-
-fn Aligner.line(self, color: Color, row: Size) -> [u16] { @channels[Int(color)].line(row) }
-
-fn Channel.line(self, row: Size) -> [u16] { @slots[row % @slots.size] }
-
-fn Channel.store(edit self, row: Size, readings: [u16]) {
-  slot = row % @slots.size
-  @correction.apply(readings, edit @slots[slot])
 }

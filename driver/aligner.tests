@@ -1,3 +1,4 @@
+import ../device { Color, Device }
 import ../fixtures { confetti, small_scanner }
 import ../simulator { Simulator }
 import ./calibration { calibrate }

@@ -1,7 +1,7 @@
 // What to scan, and whether a given scanner can.
 
 import ../device { Datasheet }
-import ./aligner { Columns }
+import ./channel { Columns }
 
 // A part of the slide, in the sensor's own cells and lines, so it's the same part at any
 // resolution.
