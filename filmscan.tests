@@ -1,3 +1,4 @@
+import sim
 import ./device { Color, Motor }
 import ./fixtures { confetti, small_scanner }
 import ./simulator { Defect, Quirks, Simulator, slide_scanner }
@@ -93,6 +94,13 @@ test "a calibration from another kind of scanner is refused" {
   calibration = with Device = Simulator(confetti, small_scanner) { calibrate() }
   with Device = Simulator(confetti) {
     expect Scan.start(calibration) fails BadSettings.other_scanner
+  }
+}
+
+test "a scan of 129 MB sets aside about half a megabyte" {
+  with Device = Simulator(confetti) {
+    calibration = calibrate()
+    expect sim.bytes_allocated(() => { _ = Scan.start(calibration) }) < 600_000
   }
 }
 

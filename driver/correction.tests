@@ -24,3 +24,10 @@ test "every reading matches the plain version, for the narrowest and widest span
   cell = CellLevels { dark: u16(dark), white: u16(white) }
   expect_like_plain(List.filled_by(65_536, reading => (u16(reading), cell)))
 }
+
+// The white level is the largest product, so this is where a lane would wrap.
+test "white reaches full scale for every span" {
+  expect_like_plain(
+    List.filled_by(65_535, dark => (u16(65_535), CellLevels { dark: u16(dark), white: 65_535 }))
+  )
+}
