@@ -6,17 +6,17 @@ pub module
 import ./device { Datasheet, Device, Fault }
 import ./driver/aligner { Aligner }
 import ./driver/calibration
+import ./driver/carriage { Carriage }
 import ./driver/ramp
 import ./driver/settings { Plan }
 import ./driver/stagger
 import ./driver/sweep { Sweep }
 
-pub type CellLevels = calibration.CellLevels
-
 pub type Area = settings.Area
 pub type BadCell = calibration.BadCell
 pub type BadSettings = settings.BadSettings
 pub type Calibration = calibration.Calibration
+pub type CellLevels = calibration.CellLevels
 pub type Phase = sweep.Phase
 pub type Row = aligner.Row
 pub type Settings = settings.Settings
@@ -65,6 +65,14 @@ pub fn Scan.start(calibration: Calibration, settings: Settings = Settings {}) ->
 //
 // After a fault, the finished rows can still be taken, but every call of this fails again.
 pub fn Scan.advance(edit self) fails Fault uses Device {
+  // Nothing gets around the rules that the sweep and the carriage prove.
+  claim never uses Device.capture except [Sweep.advance]
+  claim never uses Device.step except [Carriage.step]
+  claim never uses Device.rest except [Carriage.rest]
+
+  // A stop or a change of speed moves no line, and takes no row.
+  claim @sweep.first_at == old @sweep.first_at and @sweep.pitch == old @sweep.pitch
+  claim @aligner.gap == old @aligner.gap
   claim @rows_taken() == (old self).rows_taken() and @height() == (old self).height()
 
   if @sweep.advance(@aligner.room()) { @aligner.store_capture() }

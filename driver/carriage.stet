@@ -125,7 +125,7 @@ fn Carriage.step(edit self, direction: Direction, level: Level) fails Fault {
   @level = level
 }
 
-fn Carriage.rest(edit self) {
+pub fn Carriage.rest(edit self) {
   proved require @level <= 1
 
   Device.rest()

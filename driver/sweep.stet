@@ -32,6 +32,7 @@ pub type Sweep {
   claim @pitch > 0 and @captured <= @lines
   claim @first_at >= run_up(@carriage.motor, @pace.level)
   claim @first_at + (@lines - 1) * @pitch + @pace.level - 1 <= @carriage.motor.travel
+  claim if @phase is :waiting | :parked { @carriage.level == 0 }
   claim match @phase {
     :positioning => @captured < @lines
     :waiting | :running =>
@@ -102,13 +103,13 @@ fn Sweep.follow_phase(edit self, room: Room) -> Bool fails Fault {
       @carriage.step_toward(mark)
       if @carriage.rests_at(mark) { @phase = :waiting }
     }
-    :waiting => if room == :plenty { @phase = :running } else { Device.rest() }
+    :waiting => if room == :plenty { @phase = :running } else { @carriage.rest() }
     :running => return @run(room)
     :parking => {
       @carriage.step_toward(0)
       if @carriage.rests_at(0) { @phase = :parked }
     }
-    :parked => Device.rest()
+    :parked => @carriage.rest()
     :failed(fault) => fail fault
   }
 
