@@ -63,12 +63,16 @@ pub fn Scan.start(calibration: Calibration, settings: Settings = Settings {}) ->
 // Takes at most one step of the motor, and captures a line if one is due. A moving carriage can't
 // wait, so call this again promptly, whether or not the computer is ready for a row.
 //
-// After a fault, the finished rows can still be taken, but every call of this fails again.
+// If the sensor fails, this takes as many steps as it needs to brake. After any fault, the finished
+// rows can still be taken, but every call of this fails again.
 pub fn Scan.advance(edit self) fails Fault uses Device {
   // Nothing gets around the rules that the sweep and the carriage prove.
   claim never uses Device.capture except [Sweep.advance]
   claim never uses Device.step except [Carriage.step]
   claim never uses Device.rest except [Carriage.rest]
+
+  // There's no second step, except to brake after the sensor has failed.
+  claim before Device.step(_, _) { Device.step never called or Device.capture failed _ }
 
   // A stop or a change of speed moves no line, and takes no row.
   claim @sweep.first_at == old @sweep.first_at and @sweep.pitch == old @sweep.pitch

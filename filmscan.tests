@@ -104,6 +104,23 @@ test "a scan of 129 MB sets aside about half a megabyte" {
   }
 }
 
+type Delay = Int where 1 <= it <= 60
+
+test "no turn takes more than one step, from the first run-up to parking" (delay: Delay) {
+  with Device = Simulator(confetti, small_scanner) {
+    var scan = Scan.start(calibrate()), turn = 0
+    while not scan.is_done() {
+      steps = Device.steps
+      scan.advance()
+      expect Device.steps - steps <= 1
+      turn += 1
+      if turn % delay == 0 {
+        _ = scan.take_row(_ => {})
+      }
+    }
+  }
+}
+
 type Turns = Int where 0 <= it <= 700
 
 test "a scan can be canceled at any moment, and the next one is unharmed" (
