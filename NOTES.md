@@ -24,3 +24,4 @@
 - If the home switch is stuck, homing can't know where the rail ends. It creeps at the start speed until the carriage jams or it has covered the rail's length, and then fails.
 - A calibration is refused by a scanner with a different datasheet.
 - A scan or a calibration is refused if the rail has no room for its run-up or its braking.
+- A carriage is parked when its motor is back at home. Having come backward, the carriage itself stops short by the gear slack.

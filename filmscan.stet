@@ -74,6 +74,12 @@ pub fn Scan.advance(edit self) fails Fault uses Device {
   // There's no second step, except to brake after the sensor has failed.
   claim before Device.step(_, _) { Device.step never called or Device.capture failed _ }
 
+  // The carriage's position counts exactly the steps that the motor took.
+  claim if succeeds {
+    @sweep.carriage.position - old @sweep.carriage.position
+      == Device.step(:forward).calls.size - Device.step(:backward).calls.size
+  }
+
   // A stop or a change of speed moves no line, and takes no row.
   claim @sweep.first_at == old @sweep.first_at and @sweep.pitch == old @sweep.pitch
   claim @aligner.gap == old @aligner.gap
@@ -95,11 +101,23 @@ pub fn Scan.take_row<E>(edit self, receive: fn(Row) fails E) -> Bool fails E {
 }
 
 // Gives up the scan, and returns once the carriage has braked and gone home.
-pub fn Scan.cancel(take self) fails Fault uses Device { @sweep.cancel() }
+pub fn Scan.cancel(take self) fails Fault uses Device {
+  claim never uses Device.capture
+  claim never uses Device.step except [Carriage.step]
+  claim never uses Device.rest except [Carriage.rest]
+  claim if succeeds {
+    any Sweep.cancel(canceled) returned _ { is_home(canceled.carriage) }
+  }
+
+  @sweep.cancel()
+}
+
+spec fn is_home(carriage: Carriage) -> Bool { carriage.position == 0 and carriage.level == 0 }
 
 // Whether the carriage is back home, and every row has been taken.
 pub fn Scan.is_done(self) -> Bool {
   claim result == (@phase() == :parked and @rows_taken() == @height())
+  claim if result { is_home(@sweep.carriage) }
 
   @sweep.phase == :parked and @aligner.waiting() == 0
 }

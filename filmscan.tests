@@ -39,6 +39,9 @@ fn scan_confetti(
     picture = scan.finish(delays)
     expect picture.size == scan.height() and picture[0][0].size == scan.width()
     expect Device.violations == [] and Device.speed == 0
+
+    // The motor has come back to home, and the carriage trails it by the slack.
+    expect Device.position == (quirks.slack else sheet.motor.slack)
     picture
   }
 }

@@ -5,6 +5,7 @@ fn measure_with(quirks: Quirks) -> Calibration {
   with Device = Simulator(confetti, small_scanner, quirks) {
     calibration = calibrate()
     expect Device.violations == [] and Device.speed == 0
+    expect Device.position == small_scanner.motor.slack
     calibration
   }
 }

@@ -33,6 +33,7 @@ pub type Sweep {
   claim @first_at >= run_up(@carriage.motor, @pace.level)
   claim @first_at + (@lines - 1) * @pitch + @pace.level - 1 <= @carriage.motor.travel
   claim if @phase is :waiting | :parked { @carriage.level == 0 }
+  claim if @phase == :parked { @carriage.position == 0 }
   claim match @phase {
     :positioning => @captured < @lines
     :waiting | :running =>
@@ -89,6 +90,8 @@ pub fn Sweep.advance(edit self, room: Room) -> Bool fails Fault {
 
 // Cuts the sweep short at the lines that it has, and returns once the carriage is home.
 pub fn Sweep.cancel(edit self) fails Fault {
+  claim if succeeds { @phase == :parked }
+
   if @phase is :failed(fault) { fail fault }
   @lines = @captured
   @phase = :parking
