@@ -107,6 +107,25 @@ test "a scan of 129 MB sets aside about half a megabyte" {
   }
 }
 
+// The test runner allocates a few hundred bytes a row to follow port calls, so this can't expect 0.
+// proved.stet has the exact rule.
+test "running a scan of 200 rows, with stops, takes less memory than 10 of them" {
+  with Device = Simulator(confetti, Datasheet { ..slide_scanner, film_lines: 200 }) {
+    var scan = Scan.start(calibrate()), turn = 0
+    allocated = sim.bytes_allocated(() => {
+      while not scan.is_done() {
+        scan.advance()
+        turn += 1
+        if turn % 5 == 0 {
+          _ = scan.take_row(_ => {})
+        }
+      }
+    })
+
+    expect scan.stops() > 0 and allocated < 10 * 6 * scan.width()
+  }
+}
+
 type Delay = Int where 1 <= it <= 60
 
 test "no turn takes more than one step, from the first run-up to parking" (delay: Delay) {

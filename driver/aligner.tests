@@ -1,3 +1,4 @@
+import sim
 import ../device { Color, Device }
 import ../fixtures { confetti, small_scanner }
 import ../simulator { Simulator }
@@ -69,6 +70,14 @@ test "there's plenty of room until the buffer is over half full" {
   }
 
   expect rooms == [:plenty, :plenty, :plenty, :plenty, :little, :full]
+}
+
+test "a long slide sets aside no more memory than a short one" {
+  calibration = with Device = Simulator(confetti, small_scanner) { calibrate() }
+  columns = Columns { first: 0, stride: 1, count: 6 }
+  short = sim.bytes_allocated(() => { _ = Aligner(calibration, columns, 8, 4, 8) })
+  long = sim.bytes_allocated(() => { _ = Aligner(calibration, columns, 1_000_000, 4, 8) })
+  expect long == short and short > 0
 }
 
 test "a row's colors are interleaved, high byte first" {
