@@ -8,6 +8,19 @@ pub data CellLevels { dark: u16, white: u16 } where dark < white
 
 // It can serve any number of scans on the scanner that it was measured on.
 pub type Calibration { pub readonly sheet: Datasheet, levels: List<List<CellLevels>> }
+  claim has_every_cell(@levels, @sheet)
+  claim every row in @levels {
+    every cell in row { is_usable(cell.dark, cell.white, @sheet) }
+  }
+
+spec fn has_every_cell<T: Exact>(rows: [List<T>], sheet: Datasheet) -> Bool {
+  rows.size == 3 and every row in rows { row.size == sheet.cells }
+}
+
+// Whether a cell with these levels is neither dead nor saturated.
+spec fn is_usable(dark: Int, white: Int, sheet: Datasheet) -> Bool {
+  dark + sheet.min_response < white < 65_535
+}
 
 // A cell that would leave a streak down every scan. If the lamp is out, that's the first red one.
 pub type BadCell = dead(color: Color, cell: Size) | saturated(color: Color, cell: Size)
@@ -26,6 +39,28 @@ pub fn calibrate() -> Calibration fails Fault | BadCell {
   sheet = Device.datasheet()
   darks = average_strip(sheet, sheet.dark_strip_at)
   whites = average_strip(sheet, sheet.white_strip_at)
+  Calibration.of_strips(sheet, darks, whites)
+}
+
+// Pairs each cell's two levels. Each strip has a row of readings for each color.
+fn Calibration.of_strips(sheet: Datasheet, darks: [List<u16>], whites: [List<u16>]) -> Calibration
+    fails BadCell {
+  proved require has_every_cell(darks, sheet), has_every_cell(whites, sheet)
+  claim if succeeds {
+    result.sheet == sheet and every row in 0..3 {
+      every x in 0..sheet.cells {
+        result.levels[row][x].dark == darks[row][x]
+          and result.levels[row][x].white == whites[row][x]
+      }
+    }
+  }
+
+  // It only fails for a cell that really has the defect that's named.
+  claim if fails BadCell.saturated(color, x) { x < sheet.cells and whites[Int(color)][x] == 65_535 }
+  claim if fails BadCell.dead(color, x) {
+    x < sheet.cells and whites[Int(color)][x] <= darks[Int(color)][x] + sheet.min_response
+  }
+
   levels = Color.all.map(color => List.filled_by(sheet.cells, cell => {
     dark = darks[Int(color)][cell]
     white = whites[Int(color)][cell]
@@ -42,6 +77,8 @@ pub fn Calibration.cells(self, color: Color) -> [CellLevels] { @levels[Int(color
 
 // Returns each cell's mean reading, for each color.
 fn average_strip(sheet: Datasheet, strip_at: Int) -> List<List<u16>> fails Fault {
+  claim if succeeds { has_every_cell(result, sheet) }
+
   lines = sheet.strip_lines
   var sweep = Sweep.start(
     sheet.motor,

@@ -46,3 +46,34 @@ test "a cell that can't be evened out is named" {
     0,
   )
 }
+
+// Puts other cells in the simulator's sensor. They all read `dark` and `white` over the strips.
+type EvenSensor { dark: u16, white: u16 }
+
+EvenSensor is Device {
+  forward datasheet, is_behind_home, step, rest, capture
+
+  fn read_out(self, color: Color, edit readings: [u16]) {
+    Device.read_out(color, edit readings)
+    for edit reading in readings {
+      reading = if reading < 10_000 { @dark } else { @white }
+    }
+  }
+}
+
+fn measure_even_sensor(dark: u16, white: u16) -> CellLevels {
+  with Device = Simulator(confetti, small_scanner) {
+    with Device = (EvenSensor { dark, white }) { calibrate().cells(:blue)[5] }
+  }
+}
+
+test "a cell is dead unless its response is above the datasheet's least" {
+  expect small_scanner.min_response == 4000
+  expect measure_even_sensor(1000, 5001) == CellLevels { dark: 1000, white: 5001 }
+  expect measure_even_sensor(1000, each(5000, 1001, 1000, 0)) fails BadCell.dead(:red, 0)
+}
+
+test "a cell is saturated only at full scale" {
+  expect measure_even_sensor(0, 65_534) == CellLevels { dark: 0, white: 65_534 }
+  expect measure_even_sensor(0, 65_535) fails BadCell.saturated(:red, 0)
+}
