@@ -1,6 +1,7 @@
 // Measures what each cell of the sensor reads over the dark strip and over the white one.
 
 import ../device { Color, Datasheet, Device, Fault }
+import ./carriage { Carriage }
 import ./stagger
 import ./sweep { Sweep }
 
@@ -36,10 +37,28 @@ pub BadCell is Shown {
 
 // Runs the carriage over both strips. It averages all of each strip's lines, to cancel out noise.
 pub fn calibrate() -> Calibration fails Fault | BadCell {
+  claim never uses Device.read_out except [average_strip]
+  claim if succeeds {
+    Device.datasheet returned result.sheet
+      and result.is_from_strip(result.sheet.dark_strip_at, is_white: false)
+      and result.is_from_strip(result.sheet.white_strip_at, is_white: true)
+  }
+
   sheet = Device.datasheet()
   darks = average_strip(sheet, sheet.dark_strip_at)
   whites = average_strip(sheet, sheet.white_strip_at)
   Calibration.of_strips(sheet, darks, whites)
+}
+
+// Whether every cell's dark or white level is its mean over the strip that's at `strip_at`.
+spec fn Calibration.is_from_strip(self, strip_at: Int, is_white: Bool) -> Bool {
+  any average_strip(sheet, at) returned means {
+    sheet == @sheet and at == strip_at and has_every_cell(means, sheet) and every row in 0..3 {
+      every x, cell in @levels[row] {
+        means[row][x] == if is_white { cell.white } else { cell.dark }
+      }
+    }
+  }
 }
 
 // Pairs each cell's two levels. Each strip has a row of readings for each color.
@@ -79,6 +98,29 @@ pub fn Calibration.cells(self, color: Color) -> [CellLevels] { @levels[Int(color
 fn average_strip(sheet: Datasheet, strip_at: Int) -> List<List<u16>> fails Fault {
   claim if succeeds { has_every_cell(result, sheet) }
 
+  // Each color is read once over each line of the strip, and nowhere else.
+  claim never uses Device.read_out except [read_line]
+  claim before read_line(color, _) {
+    lag = Int(color) * sheet.row_gap
+    last Carriage.capture(over) returned _
+      and over.position
+        == strip_at + (lines_read(read_line.calls, color) + lag) * sheet.steps_per_line
+  }
+
+  claim if succeeds {
+    every color: Color { lines_read(read_line.calls, color) == sheet.strip_lines }
+  }
+
+  // Each mean is within a half of the exact one.
+  claim if succeeds {
+    every color: Color {
+      every x, mean in result[Int(color)] {
+        2 * (mean * sheet.strip_lines - total_read(read_line.calls, color, x)).abs()
+          <= sheet.strip_lines
+      }
+    }
+  }
+
   lines = sheet.strip_lines
   var sweep = Sweep.start(
     sheet.motor,
@@ -87,16 +129,73 @@ fn average_strip(sheet: Datasheet, strip_at: Int) -> List<List<u16>> fails Fault
     stagger.captures_for(lines, sheet.row_gap),
   )
   var totals = Color.all.map(_ => List.filled(sheet.cells, 0))
-  var readings = List.filled(sheet.cells, u16(0))
   while sweep.phase != :parked {
+    invariant has_every_cell(totals, sheet) and adds_up(totals, read_line.calls)
+    invariant sweep.first_at == strip_at and sweep.pitch == sheet.steps_per_line
+    invariant every color: Color {
+      lines_read(read_line.calls, color) == lines_passed(color, sweep.captured, sheet)
+    }
+
     capture = sweep.captured
     if not sweep.advance(:plenty) { continue }
-    for color in Color.all {
+    prove last Carriage.capture(over) returned _
+      and over.position == strip_at + capture * sheet.steps_per_line
+    for done, color in Color.all {
+      invariant has_every_cell(totals, sheet) and adds_up(totals, read_line.calls)
+      invariant every other: Color {
+        lines_read(read_line.calls, other)
+          == lines_passed(other, capture + Int(Int(other) < done), sheet)
+      }
+
       if stagger.line_under(color, capture, sheet.row_gap, lines) is none { continue }
-      Device.read_out(color, edit readings)
-      for cell, reading in readings { totals[Int(color)][cell] += reading }
+      prove lines_read(read_line.calls, color) + Int(color) * sheet.row_gap == capture
+      add_readings(edit totals[Int(color)], read_line(color, sheet.cells).readings)
     }
   }
 
   totals.map(row => row.map(total => u16((total + lines / 2) / lines)))
+}
+
+fn add_readings(edit totals: [Int], readings: [u16]) {
+  require readings.size == totals.size
+  claim every x, reading in readings { totals[x] == (old totals)[x] + reading }
+
+  for x, reading in readings { totals[x] += reading }
+}
+
+data Line { color: Color, readings: List<u16> }
+
+// Returns one color of the latest capture.
+fn read_line(color: Color, cells: Size) -> Line {
+  claim result.color == color and result.readings.size == cells
+  claim Device.read_out.calls.size == 1
+  claim every Device.read_out(asked, readings) returned _ {
+    asked == color and readings == result.readings
+  }
+
+  var readings = List.filled(cells, u16(0))
+  Device.read_out(color, edit readings)
+  Line { color, readings }
+}
+
+spec fn lines_read(calls: [CallOf<read_line>], color: Color) -> Int {
+  calls.count(call => call.result is some(line) and line.color == color)
+}
+
+spec fn total_read(calls: [CallOf<read_line>], color: Color, x: Int) -> Int {
+  calls.sum(call => match call.result {
+    some(line) if line.color == color => Int(line.readings.get(x) else 0)
+    else => 0
+  })
+}
+
+spec fn adds_up(totals: [List<Int>], calls: [CallOf<read_line>]) -> Bool {
+  totals.size == 3 and every color: Color {
+    every x, total in totals[Int(color)] { total == total_read(calls, color, x) }
+  }
+}
+
+// How many of a strip's lines one color has been over, after this many captures.
+spec fn lines_passed(color: Color, captures: Int, sheet: Datasheet) -> Int {
+  (captures - Int(color) * sheet.row_gap).clamp(0, sheet.strip_lines)
 }

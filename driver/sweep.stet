@@ -61,6 +61,13 @@ spec fn will_be_steady(carriage: Carriage, level: Int, line_at: Int) -> Bool {
 // Homes the carriage, once it's sure that the whole trip fits on the rail.
 pub fn Sweep.start(motor: Motor, first_at: Int, pitch: Size, lines: Size) -> Sweep fails Fault {
   require pitch > 0, lines > 0
+  claim if succeeds {
+    result.first_at == first_at
+      and result.pitch == pitch
+      and result.lines == lines
+      and result.captured == 0
+      and result.carriage.motor == motor
+  }
 
   level = ramp.top_level(motor)
   stops_at = first_at + (lines - 1) * pitch + level - 1
@@ -79,7 +86,14 @@ pub fn Sweep.advance(edit self, room: Room) -> Bool fails Fault {
   // It reports every capture, and makes none that there's no room for.
   claim if succeeds { Device.capture.calls.size == Int(result) }
   claim @captured == old @captured + Int(succeeds and result)
+  claim if succeeds and result {
+    last Carriage.capture(over) returned _
+      and over.position == old @first_at + old @captured * old @pitch
+  }
+
   claim if room == :full { Device.capture never called }
+
+  claim @first_at == old @first_at and @pitch == old @pitch and @lines == old @lines
 
   // A fault is final. The motor may have lost steps, so going on could leave a seam.
   @follow_phase(room) catch fault {
