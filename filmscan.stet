@@ -8,7 +8,7 @@ import ./driver/aligner { Aligner }
 import ./driver/calibration
 import ./driver/carriage { Carriage }
 import ./driver/ramp
-import ./driver/settings { Plan }
+import ./driver/settings { Plan, covers }
 import ./driver/stagger
 import ./driver/sweep { Sweep }
 
@@ -33,6 +33,17 @@ pub unique type Scan { sweep: Sweep, aligner: Aligner }
   claim @aligner.captures == @sweep.captured
   claim @sweep.lines == @aligner.rows + 2 * @aligner.gap
 
+  // Nothing changes which part of the slide is scanned, or how.
+  claim every method {
+    @sweep.first_at == old @sweep.first_at
+      and @sweep.pitch == old @sweep.pitch
+      and @sweep.carriage.motor == old @sweep.carriage.motor
+      and @aligner.columns == old @aligner.columns
+      and @aligner.rows == old @aligner.rows
+      and @aligner.gap == old @aligner.gap
+      and @aligner.capacity == old @aligner.capacity
+  }
+
 // Homes the carriage, and sets aside all the memory that the scan will use.
 pub fn Scan.start(calibration: Calibration, settings: Settings = Settings {}) -> Scan
     fails BadSettings | Fault uses Device {
@@ -42,7 +53,32 @@ pub fn Scan.start(calibration: Calibration, settings: Settings = Settings {}) ->
       == calibration.sheet.row_gap * calibration.sheet.steps_per_line
   }
 
-  claim if succeeds { result.rows_taken() == 0 }
+  // The picture starts at the corner of the area that was asked for, and just covers it.
+  claim if succeeds {
+    area = settings.area_on(calibration.sheet)
+    columns = result.aligner.columns
+    columns.stride * (settings.dpi else calibration.sheet.dpi) == calibration.sheet.dpi
+      and result.sweep.pitch == columns.stride * calibration.sheet.steps_per_line
+      and result.sweep.first_at
+        == calibration.sheet.film_at + area.top * calibration.sheet.steps_per_line
+      and columns.first == area.left
+      and covers(result.width(), columns.stride, area.width)
+      and covers(result.height(), columns.stride, area.height)
+  }
+
+  claim if succeeds {
+    result.rows_taken() == 0 and result.aligner.capacity <= settings.buffer_rows
+  }
+
+  // It goes by the scanner's own datasheet, and refuses no settings that suit it.
+  claim if succeeds {
+    Device.datasheet returned calibration.sheet
+      and result.sweep.carriage.motor == calibration.sheet.motor
+  }
+
+  claim if fails BadSettings(_) {
+    not (Device.datasheet returned calibration.sheet and settings.suit(calibration.sheet))
+  }
 
   sheet = Device.datasheet()
   if sheet != calibration.sheet { fail BadSettings.other_scanner }
@@ -80,10 +116,8 @@ pub fn Scan.advance(edit self) fails Fault uses Device {
       == Device.step(:forward).calls.size - Device.step(:backward).calls.size
   }
 
-  // A stop or a change of speed moves no line, and takes no row.
-  claim @sweep.first_at == old @sweep.first_at and @sweep.pitch == old @sweep.pitch
-  claim @aligner.gap == old @aligner.gap
-  claim @rows_taken() == (old self).rows_taken() and @height() == (old self).height()
+  // A stop or a change of speed takes no row.
+  claim @rows_taken() == (old self).rows_taken()
 
   if @sweep.advance(@aligner.room()) { @aligner.store_capture() }
 }

@@ -35,7 +35,40 @@ pub BadSettings is Shown {
 // The cells and lines that a scan uses. Its rows are as far apart as its columns.
 pub data Plan { columns: Columns, top: Size, rows: Size, buffer_rows: Size }
 
+pub spec fn Settings.area_on(self, sheet: Datasheet) -> Area {
+  @area else Area { left: 0, top: 0, width: sheet.cells, height: sheet.film_lines }
+}
+
+// Whether the settings ask for something that this scanner can do.
+pub spec fn Settings.suit(self, sheet: Datasheet) -> Bool {
+  area = @area_on(sheet)
+  dpi = @dpi else sheet.dpi
+  dpi > 0
+    and sheet.dpi % dpi == 0
+    and sheet.row_gap % (sheet.dpi / dpi) == 0
+    and 0 <= area.left < area.left + area.width <= sheet.cells
+    and 0 <= area.top < area.top + area.height <= sheet.film_lines
+    and @buffer_rows > 0
+}
+
+// Whether `count` samples that are `stride` apart cover `length`, with none past its end.
+pub spec fn covers(count: Int, stride: Int, length: Int) -> Bool {
+  (count - 1) * stride < length <= count * stride
+}
+
 pub fn Plan.new(settings: Settings, sheet: Datasheet) -> Plan fails BadSettings {
+  claim succeeds == settings.suit(sheet)
+  claim if succeeds {
+    asked = settings.area_on(sheet)
+    result.columns.stride * (settings.dpi else sheet.dpi) == sheet.dpi
+      and sheet.row_gap % result.columns.stride == 0
+      and result.columns.first == asked.left
+      and result.top == asked.top
+      and covers(result.columns.count, result.columns.stride, asked.width)
+      and covers(result.rows, result.columns.stride, asked.height)
+      and 0 < result.buffer_rows <= settings.buffer_rows
+  }
+
   dpi = settings.dpi else sheet.dpi
   stride = stride_for(sheet, dpi) else fail BadSettings.unsupported_dpi(dpi)
   area = settings.area else Area { left: 0, top: 0, width: sheet.cells, height: sheet.film_lines }
