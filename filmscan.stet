@@ -3,7 +3,7 @@
 
 pub module
 
-import ./device { Datasheet, Device, Fault }
+import ./device { Color, Datasheet, Device, Fault }
 import ./driver/aligner { Aligner }
 import ./driver/calibration
 import ./driver/carriage { Carriage }
@@ -33,25 +33,27 @@ pub unique type Scan { sweep: Sweep, aligner: Aligner }
   claim @aligner.captures == @sweep.captured
   claim @sweep.lines == @aligner.rows + 2 * @aligner.gap
 
+  // In `gap` captures, each color's row moves exactly to where the one before it was.
+  claim @aligner.gap * @sweep.pitch == steps_between_colors(@aligner.calibration.sheet)
+
   // Nothing changes which part of the slide is scanned, or how.
   claim every method {
     @sweep.first_at == old @sweep.first_at
       and @sweep.pitch == old @sweep.pitch
       and @sweep.carriage.motor == old @sweep.carriage.motor
+      and identical(@aligner.calibration, old @aligner.calibration)
       and @aligner.columns == old @aligner.columns
       and @aligner.rows == old @aligner.rows
       and @aligner.gap == old @aligner.gap
       and @aligner.capacity == old @aligner.capacity
   }
 
+spec fn steps_between_colors(sheet: Datasheet) -> Int { sheet.row_gap * sheet.steps_per_line }
+
 // Homes the carriage, and sets aside all the memory that the scan will use.
 pub fn Scan.start(calibration: Calibration, settings: Settings = Settings {}) -> Scan
     fails BadSettings | Fault uses Device {
-  // In `gap` captures, each color's row moves exactly to where the one before it was.
-  claim if succeeds {
-    result.aligner.gap * result.sweep.pitch
-      == calibration.sheet.row_gap * calibration.sheet.steps_per_line
-  }
+  claim if succeeds { identical(result.aligner.calibration, calibration) }
 
   // The picture starts at the corner of the area that was asked for, and just covers it.
   claim if succeeds {
@@ -116,6 +118,22 @@ pub fn Scan.advance(edit self) fails Fault uses Device {
       == Device.step(:forward).calls.size - Device.step(:backward).calls.size
   }
 
+  // Each color is read from a capture in which it was over the next row that it needs.
+  claim before Device.read_out(color, _) {
+    last Carriage.capture(over) returned _
+      and over.position - Int(color) * steps_between_colors(old @aligner.calibration.sheet)
+        == old @sweep.first_at + (old @aligner).sensed(color).size * old @sweep.pitch
+  }
+
+  // Those readings are what's kept for that row, and nothing else is.
+  claim every color: Color {
+    earlier = (old @aligner).sensed(color)
+    @aligner.sensed(color) == earlier
+      or any Device.read_out(asked, given) returned _ {
+        asked == color and @aligner.sensed(color) == earlier + [given]
+      }
+  }
+
   // A stop or a change of speed takes no row.
   claim @rows_taken() == (old self).rows_taken()
 
@@ -127,12 +145,22 @@ pub fn Scan.advance(edit self) fails Fault uses Device {
 pub fn Scan.take_row<E>(edit self, receive: fn(Row) fails E) -> Bool fails E {
   claim if succeeds { result == (old @aligner.waiting() > 0) }
   claim @rows_taken() == (old self).rows_taken() + Int(succeeds and result)
+  claim every color: Color { @aligner.sensed(color) == (old @aligner).sensed(color) }
+
+  // It hands over the next row, once, with the samples that the sensor gave for it.
+  claim if succeeds { hand_over.calls.size == Int(result) }
+  claim before hand_over(row, _) {
+    row.index == (old self).rows_taken() and (old @aligner).vouches_for(row)
+  }
 
   row = @aligner.next_row() else return false
-  receive(row)
+  hand_over(row, receive)
   @aligner.release_row()
   true
 }
+
+// A claim can't name the calls of a closure, but it can name those of this.
+fn hand_over<E>(row: Row, receive: fn(Row) fails E) fails E { receive(row) }
 
 // Gives up the scan, and returns once the carriage has braked and gone home.
 pub fn Scan.cancel(take self) fails Fault uses Device {

@@ -1,8 +1,9 @@
 // The scanner's memory. It holds each color of a row until the other two have been over the same
 // place, and then holds the row until the computer takes it.
 
+import ../device { Color }
 import ./calibration { Calibration }
-import ./channel { Channel, Columns }
+import ./channel { Channel, Columns, is_made_from }
 import ./stagger { line_under }
 import ./sweep { Room }
 
@@ -26,6 +27,7 @@ pub type Aligner {
   green: Channel,
   blue: Channel,
   readings: List<u16>,
+  pub readonly calibration: ProofOnly<Calibration>,
   pub readonly columns: Columns,
   pub readonly rows: Size,
   pub readonly gap: Size,       // The captures from one color's seeing a row to the next color's.
@@ -38,11 +40,37 @@ pub type Aligner {
   claim @red.color == :red and @green.color == :green and @blue.color == :blue
   claim @lags(@red, 0) and @lags(@green, @gap) and @lags(@blue, 2 * @gap)
 
-// Whether a channel that's `lag` captures behind red holds every row that it has seen and that's
-// still to be delivered, each from the capture in which it was over that row.
+// Whether a channel that's `lag` captures behind red has read every row that it has been over, and
+// is deep enough to keep them until they're delivered.
 spec fn Aligner.lags(self, channel: Channel, lag: Int) -> Bool {
   channel.depth == @capacity + 2 * @gap - lag
-    and every row in @delivered..min(@captures - lag, @rows) { channel.source(row) == row + lag }
+    and channel.sensed.size == (@captures - lag).clamp(0, @rows)
+    and channel.columns == @columns
+    and channel.levels == @calibration.cells(channel.color)
+    and channel.levels.size == @readings.size
+}
+
+// What the sensor gave in one color, for each row so far.
+pub spec fn Aligner.sensed(self, color: Color) -> [List<u16>] {
+  match color {
+    :red => @red.sensed
+    :green => @green.sensed
+    :blue => @blue.sensed
+  }
+}
+
+// Whether each of a row's colors is made from what the sensor gave in that color for that row.
+pub spec fn Aligner.vouches_for(self, row: Row) -> Bool {
+  every color: Color {
+    line = match color {
+      :red => row.red
+      :green => row.green
+      :blue => row.blue
+    }
+
+    row.index < @sensed(color).size
+      and is_made_from(line, @sensed(color)[row.index], @columns, @calibration.cells(color))
+  }
 }
 
 pub fn Aligner.new(
@@ -60,6 +88,7 @@ pub fn Aligner.new(
     green: Channel(:green, calibration, columns, depth: capacity + gap),
     blue: Channel(:blue, calibration, columns, depth: capacity),
     readings: List.filled(calibration.sheet.cells, u16(0)),
+    calibration: proof_only(calibration),
     columns,
     rows,
     gap,
@@ -79,17 +108,11 @@ pub fn Aligner.room(self) -> Room {
 pub fn Aligner.store_capture(edit self) {
   proved require @waiting() < @capacity, @captures < @rows + 2 * @gap
 
-  if line_under(:red, @captures, @gap, @rows) is some(row) {
-    @red.read(row, @captures, edit @readings)
-  }
+  if line_under(:red, @captures, @gap, @rows) is some(row) { @red.read(row, edit @readings) }
 
-  if line_under(:green, @captures, @gap, @rows) is some(row) {
-    @green.read(row, @captures, edit @readings)
-  }
+  if line_under(:green, @captures, @gap, @rows) is some(row) { @green.read(row, edit @readings) }
 
-  if line_under(:blue, @captures, @gap, @rows) is some(row) {
-    @blue.read(row, @captures, edit @readings)
-  }
+  if line_under(:blue, @captures, @gap, @rows) is some(row) { @blue.read(row, edit @readings) }
 
   @captures += 1
 }
@@ -98,17 +121,7 @@ pub fn Aligner.store_capture(edit self) {
 pub fn Aligner.next_row(self) -> Row? {
   claim (result is not none) == (@waiting() > 0)
   claim if result is some(row) { row.index == @delivered and row.index < @rows }
-
-  // Each color was captured `gap` captures after the one before, when it had reached the same
-  // place.
-  claim if result is some(row) {
-    row.red == @red.line(row.index)
-      and @red.source(row.index) == row.index
-      and row.green == @green.line(row.index)
-      and @green.source(row.index) == row.index + @gap
-      and row.blue == @blue.line(row.index)
-      and @blue.source(row.index) == row.index + 2 * @gap
-  }
+  claim if result is some(row) { @vouches_for(row) }
 
   if @waiting() == 0 { return none }
   index = @delivered

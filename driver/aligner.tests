@@ -1,5 +1,5 @@
 import sim
-import ../device { Color, Device }
+import ../device { Device }
 import ../fixtures { confetti, small_scanner }
 import ../simulator { Simulator }
 import ./calibration { calibrate }

@@ -53,10 +53,8 @@ pub fn calibrate() -> Calibration fails Fault | BadCell {
 // Whether every cell's dark or white level is its mean over the strip that's at `strip_at`.
 spec fn Calibration.is_from_strip(self, strip_at: Int, is_white: Bool) -> Bool {
   any average_strip(sheet, at) returned means {
-    sheet == @sheet and at == strip_at and has_every_cell(means, sheet) and every row in 0..3 {
-      every x, cell in @levels[row] {
-        means[row][x] == if is_white { cell.white } else { cell.dark }
-      }
+    sheet == @sheet and at == strip_at and has_every_cell(means, sheet) and every color: Color {
+      means[Int(color)] == @cells(color).map(cell => if is_white { cell.white } else { cell.dark })
     }
   }
 }

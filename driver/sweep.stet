@@ -92,6 +92,7 @@ pub fn Sweep.advance(edit self, room: Room) -> Bool fails Fault {
   }
 
   claim if room == :full { Device.capture never called }
+  claim if room == :full and succeeds { not result }
 
   claim @first_at == old @first_at and @pitch == old @pitch and @lines == old @lines
 
