@@ -53,6 +53,7 @@ spec fn steps_between_colors(sheet: Datasheet) -> Int { sheet.row_gap * sheet.st
 // Homes the carriage, and sets aside all the memory that the scan will use.
 pub fn Scan.start(calibration: Calibration, settings: Settings = Settings {}) -> Scan
     fails BadSettings | Fault uses Device {
+  claim never uses Device except [Device.datasheet, Carriage.home]
   claim if succeeds { identical(result.aligner.calibration, calibration) }
 
   // The picture starts at the corner of the area that was asked for, and just covers it.

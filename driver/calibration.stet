@@ -37,6 +37,9 @@ pub BadCell is Shown {
 
 // Runs the carriage over both strips. It averages all of each strip's lines, to cancel out noise.
 pub fn calibrate() -> Calibration fails Fault | BadCell {
+  claim never uses Device.step except [Carriage.home, Carriage.step]
+  claim never uses Device.rest except [Carriage.home, Carriage.rest]
+  claim never uses Device.capture except [Sweep.advance]
   claim never uses Device.read_out except [average_strip]
   claim if succeeds {
     Device.datasheet returned result.sheet

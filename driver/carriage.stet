@@ -26,9 +26,21 @@ pub type Carriage {
     @position >= @level - 1
   }
 
+// Whether the datasheet lets the motor take this step next.
+spec fn Carriage.can_step(self, direction: Direction, speed: Int) -> Bool {
+  speed <= @motor.top_speed
+    and if @level == 0 {
+      speed <= @motor.start_speed
+    } else {
+      direction == @direction and ramp.can_change(@motor, ramp.speed_at(@motor, @level), speed)
+    }
+}
+
 // Finds the home switch from wherever the carriage was left. It ends by creeping forward off the
 // switch, so positions don't depend on how much slack the gears really have.
 pub fn Carriage.home(motor: Motor) -> Carriage fails Fault {
+  claim before Device.step(_, speed) { speed == motor.start_speed }
+
   Device.rest()
   creep_past_switch(motor, :backward)
   creep_past_switch(motor, :forward)
@@ -117,6 +129,14 @@ fn Carriage.step(edit self, direction: Direction, level: Level) fails Fault {
     @position >= level
   }
 
+  // It asks for one step that the motor can take, and remembers which it was.
+  claim Device.step.calls.size == 1
+  claim before Device.step(way, speed) { (old self).can_step(way, speed) }
+  claim every Device.step(way, speed) returned _ {
+    way == @direction and @level > 0 and speed == ramp.speed_at(@motor, @level)
+  }
+
+  proof if @level > 0 { ramp.next_level_is_in_reach(@motor, @level, level) }
   Device.step(direction, ramp.speed_at(@motor, level))
   @position += if direction == :forward { 1 } else { -1 }
   @forward_steps = if direction == :forward { @forward_steps + 1 } else { 0 }

@@ -13,6 +13,21 @@ pub fn top_level(motor: Motor) -> Level {
 
 // Returns steps per second, from v² = u² + 2as.
 pub fn speed_at(motor: Motor, level: Level) -> PositiveFigure {
+  claim motor.start_speed <= result <= motor.top_speed
+  claim if level == 1 { result == motor.start_speed }
+
   square = motor.start_speed * motor.start_speed + 2 * motor.acceleration * (level - 1)
   min(square.isqrt(), motor.top_speed)
+}
+
+// Whether a motor that's turning at one speed can take its next step at another. Over a step, v²
+// changes by at most 2a. The 1 allows for speeds being whole numbers.
+pub spec fn can_change(motor: Motor, from: Int, to: Int) -> Bool {
+  slower = min(from, to) + 1
+  max(from, to) * max(from, to) - slower * slower < 2 * motor.acceleration
+}
+
+pub proof fn next_level_is_in_reach(motor: Motor, from: Level, to: Level) {
+  require from - 1 <= to <= from + 1
+  claim can_change(motor, speed_at(motor, from), speed_at(motor, to))
 }
