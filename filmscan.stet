@@ -10,7 +10,7 @@ import ./driver/carriage { Carriage }
 import ./driver/ramp
 import ./driver/settings { Plan, covers }
 import ./driver/stagger
-import ./driver/sweep { Sweep }
+import ./driver/sweep { Sweep, was_captured_at }
 
 pub type Area = settings.Area
 pub type BadCell = calibration.BadCell
@@ -121,9 +121,8 @@ pub fn Scan.advance(edit self) fails Fault uses Device {
 
   // Each color is read from a capture in which it was over the next row that it needs.
   claim before Device.read_out(color, _) {
-    last Carriage.capture(over) returned _
-      and over.position - Int(color) * steps_between_colors(old @aligner.calibration.sheet)
-        == old @sweep.first_at + (old @aligner).sensed(color).size * old @sweep.pitch
+    row_at = old @sweep.first_at + (old @aligner).sensed(color).size * old @sweep.pitch
+    was_captured_at(row_at + Int(color) * steps_between_colors(old @aligner.calibration.sheet))
   }
 
   // Those readings are what's kept for that row, and nothing else is.

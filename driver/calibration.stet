@@ -3,7 +3,7 @@
 import ../device { Color, Datasheet, Device, Fault }
 import ./carriage { Carriage }
 import ./stagger
-import ./sweep { Sweep }
+import ./sweep { Sweep, was_captured_at }
 
 pub data CellLevels { dark: u16, white: u16 } where dark < white
 
@@ -103,9 +103,7 @@ fn average_strip(sheet: Datasheet, strip_at: Int) -> List<List<u16>> fails Fault
   claim never uses Device.read_out except [read_line]
   claim before read_line(color, _) {
     lag = Int(color) * sheet.row_gap
-    last Carriage.capture(over) returned _
-      and over.position
-        == strip_at + (lines_read(read_line.calls, color) + lag) * sheet.steps_per_line
+    was_captured_at(strip_at + (lines_read(read_line.calls, color) + lag) * sheet.steps_per_line)
   }
 
   claim if succeeds {
@@ -139,8 +137,6 @@ fn average_strip(sheet: Datasheet, strip_at: Int) -> List<List<u16>> fails Fault
 
     capture = sweep.captured
     if not sweep.advance(:plenty) { continue }
-    prove last Carriage.capture(over) returned _
-      and over.position == strip_at + capture * sheet.steps_per_line
     for done, color in Color.all {
       invariant has_every_cell(totals, sheet) and adds_up(totals, read_line.calls)
       invariant every other: Color {

@@ -2,6 +2,7 @@
 // Nothing else in the driver turns the motor.
 
 import ../device { Device, Direction, Fault, Motor }
+import ./motion { Motion, Move, motion_after }
 import ./ramp { Level }
 
 pub type Carriage {
@@ -17,6 +18,9 @@ pub type Carriage {
   // The steps since the last backward one, and the steps in a row that were at this level.
   pub readonly forward_steps: Size = 0,
   pub readonly steps_at_level: Size = 0,
+
+  // All that the motor has been asked to do since homing.
+  moves: ProofOnly<List<Move>> = proof_only([]),
 }
   // There's always enough rail left to stop on.
   claim 0 <= @position <= @motor.travel
@@ -25,6 +29,17 @@ pub type Carriage {
   } else {
     @position >= @level - 1
   }
+
+  // The counts are true of any gears that are no looser than their datasheet.
+  claim every slack in 0..=@motor.slack { @accounts_for(motion_after(@moves, slack), slack) }
+
+spec fn Carriage.accounts_for(self, real: Motion, slack: Int) -> Bool {
+  0 <= real.position <= @motor.travel
+    and real.position == @position + real.play
+    and 0 <= real.play <= max(slack - @forward_steps, 0)
+    and real.speed == (if @level == 0 { 0 } else { ramp.speed_at(@motor, @level) })
+    and real.steady_steps >= max(min(@forward_steps - slack, @steps_at_level), 0) - 1
+}
 
 // Whether the datasheet lets the motor take this step next.
 spec fn Carriage.can_step(self, direction: Direction, speed: Int) -> Bool {
@@ -116,6 +131,14 @@ pub fn Carriage.run_forward(edit self, level: Level) fails Fault {
 pub fn Carriage.capture(self) fails Fault {
   proved require @is_steady()
 
+  // The carriage is really where the count says, and has been running evenly for long enough.
+  claim before Device.capture {
+    every slack in 0..=@motor.slack {
+      real = motion_after(@moves, slack)
+      real.position == @position and real.steady_steps >= @motor.settle_steps
+    }
+  }
+
   Device.capture()
 }
 
@@ -133,7 +156,10 @@ fn Carriage.step(edit self, direction: Direction, level: Level) fails Fault {
   claim Device.step.calls.size == 1
   claim before Device.step(way, speed) { (old self).can_step(way, speed) }
   claim every Device.step(way, speed) returned _ {
-    way == @direction and @level > 0 and speed == ramp.speed_at(@motor, @level)
+    way == @direction
+      and @level > 0
+      and speed == ramp.speed_at(@motor, @level)
+      and @moves == old @moves + [:step(way, speed)]
   }
 
   proof if @level > 0 { ramp.next_level_is_in_reach(@motor, @level, level) }
@@ -143,12 +169,15 @@ fn Carriage.step(edit self, direction: Direction, level: Level) fails Fault {
   @steps_at_level = if level == @level { @steps_at_level + 1 } else { 1 }
   @direction = direction
   @level = level
+  @moves = proof_only(@moves + [:step(direction, ramp.speed_at(@motor, level))])
 }
 
 pub fn Carriage.rest(edit self) {
   proved require @level <= 1
+  claim Device.rest.calls.size == 1 and @moves == old @moves + [:rest]
 
   Device.rest()
   @level = 0
   @steps_at_level = 0
+  @moves = proof_only(@moves + [:rest])
 }

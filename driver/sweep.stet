@@ -58,6 +58,11 @@ spec fn will_be_steady(carriage: Carriage, level: Int, line_at: Int) -> Bool {
     and steps_at_level > motor.settle_steps
 }
 
+// Whether the latest capture was made at this position.
+pub spec fn was_captured_at(position: Int) -> Bool {
+  last Carriage.capture(over) returned _ and over.position == position
+}
+
 // Homes the carriage, once it's sure that the whole trip fits on the rail.
 pub fn Sweep.start(motor: Motor, first_at: Int, pitch: Size, lines: Size) -> Sweep fails Fault {
   require pitch > 0, lines > 0
@@ -86,10 +91,7 @@ pub fn Sweep.advance(edit self, room: Room) -> Bool fails Fault {
   // It reports every capture, and makes none that there's no room for.
   claim if succeeds { Device.capture.calls.size == Int(result) }
   claim @captured == old @captured + Int(succeeds and result)
-  claim if succeeds and result {
-    last Carriage.capture(over) returned _
-      and over.position == old @first_at + old @captured * old @pitch
-  }
+  claim if succeeds and result { was_captured_at(old @first_at + old @captured * old @pitch) }
 
   claim if room == :full { Device.capture never called }
   claim if room == :full and succeeds { not result }
@@ -115,6 +117,8 @@ pub fn Sweep.cancel(edit self) fails Fault {
 }
 
 fn Sweep.follow_phase(edit self, room: Room) -> Bool fails Fault {
+  claim if succeeds and result { was_captured_at(old @first_at + old @captured * old @pitch) }
+
   match @phase {
     :positioning => {
       mark = @next_line_at() - run_up(@carriage.motor, @pace.level)
@@ -138,6 +142,7 @@ fn Sweep.next_line_at(self) -> Int { @first_at + @captured * @pitch }
 
 fn Sweep.run(edit self, room: Room) -> Bool fails Fault {
   proved require @phase == :running
+  claim if succeeds and result { was_captured_at(old @first_at + old @captured * old @pitch) }
 
   line_at = @next_line_at()
   @carriage.run_forward(@pace.level)
