@@ -134,6 +134,12 @@ pub fn Scan.advance(edit self) fails Fault uses Device {
       }
   }
 
+  // Only a fault of the hardware ends a scan, and then it's for good.
+  spec had_failed = (old self).phase() is :failed(_)
+  claim fails == (had_failed or Device.step failed _ or Device.capture failed _)
+  claim fails == (@phase() is :failed(_))
+  claim if had_failed { Device.step never called and Device.capture never called }
+
   // A stop or a change of speed takes no row.
   claim @rows_taken() == (old self).rows_taken()
 

@@ -192,6 +192,46 @@ test "a fault ends the scan with the motor at rest, and spoils no row" {
   }
 }
 
+test "a fault at any moment is reported, and leaves the motor at rest and the rows right" (
+  moment: Turns,
+  delay: Delay,
+  is_jam: Bool,
+) {
+  calibration = with Device = Simulator(confetti, small_scanner) { calibrate() }
+
+  // Homing takes 26 steps. The shortest scan then takes 724 more, and 128 captures.
+  (defect, fault) = if is_jam {
+    (Defect.jam(26 + moment), Fault.jammed)
+  } else {
+    (Defect.sensor_failure(moment % 128), Fault.sensor_failed)
+  }
+
+  with Device = Simulator(confetti, small_scanner, Quirks { defect }) {
+    var scan = Scan.start(calibration), picture: Picture = [], turn = 0
+    while not scan.is_done() {
+      scan.advance() catch _ { break }
+      turn += 1
+      if turn % delay == 0 { _ = scan.take_row_into(edit picture) }
+    }
+
+    expect scan.phase() == :failed(fault) and Device.speed == 0 and Device.violations == []
+    while scan.take_row_into(edit picture) {}
+    captured = Device.captures - Int(not is_jam)
+    expect picture == scan_confetti()[..max(captured - 2 * small_scanner.row_gap, 0)]
+    expect not scan.is_done()
+  }
+}
+
+test "a jam on the way home from a cancel is reported" {
+  calibration = with Device = Simulator(confetti, small_scanner) { calibrate() }
+  with Device = Simulator(confetti, small_scanner, Quirks { defect: :jam(100) }) {
+    var scan = Scan.start(calibration)
+    while Device.steps < 90 { scan.advance() }
+    expect scan.cancel() fails :jammed
+    expect Device.speed == 0 and Device.steps == 101
+  }
+}
+
 test "a fault during calibration is reported" {
   expect scan_confetti(quirks: Quirks { defect: :jam(each(0, 50, 300)) }) fails Fault.jammed
   expect scan_confetti(quirks: Quirks {
