@@ -70,7 +70,8 @@ pub fn Scan.start(calibration: Calibration, settings: Settings = Settings {}) ->
   }
 
   claim if succeeds {
-    result.rows_taken() == 0 and result.aligner.capacity <= settings.buffer_rows
+    result.rows_taken() == 0
+      and result.aligner.capacity == min(settings.buffer_rows, result.height())
   }
 
   // It goes by the scanner's own datasheet, and refuses no settings that suit it.

@@ -100,6 +100,27 @@ test "a calibration from another kind of scanner is refused" {
   }
 }
 
+test "each listed resolution can be scanned" {
+  expect resolutions(small_scanner) == [1200, 600, 300]
+  dpi = each(1200, 600, 300)
+  expect worst_error(scan_confetti(Settings { dpi }, delays: [40]), stride: 1200 / dpi) <= 3
+}
+
+test "a scan or a calibration that doesn't fit on the rail is refused" {
+  motor = Motor { ..small_scanner.motor, travel: 361 }
+  with Device = Simulator(confetti, Datasheet { ..small_scanner, motor }) {
+    calibration = calibrate()
+    steps = Device.steps
+    expect Scan.start(calibration) fails Fault.rail_too_short
+    expect Device.steps == steps
+  }
+
+  with Device = Simulator(confetti, Datasheet { ..small_scanner, dark_strip_at: 15 }) {
+    expect calibrate() fails Fault.rail_too_short
+    expect Device.steps == 0
+  }
+}
+
 test "a scan of 129 MB sets aside about half a megabyte" {
   with Device = Simulator(confetti) {
     calibration = calibrate()

@@ -21,7 +21,14 @@ test "homing gives up if the switch is stuck" {
   // Gears that never engage leave the motor free to turn forever.
   with Device = scanner_with(Quirks { slack: 1000 }) {
     expect Carriage.home(small_scanner.motor) fails :home_not_found
-    expect Device.speed == 0
+    expect Device.speed == 0 and Device.steps == 400 + 12 + 1
+  }
+}
+
+test "homing stops a motor that was left turning before it reverses" {
+  with Device = scanner_with(Quirks {}) {
+    Device.step(:forward, 200)
+    expect Carriage.home(small_scanner.motor).rests_at(0) and Device.violations == []
   }
 }
 

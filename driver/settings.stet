@@ -66,7 +66,7 @@ pub fn Plan.new(settings: Settings, sheet: Datasheet) -> Plan fails BadSettings 
       and result.top == asked.top
       and covers(result.columns.count, result.columns.stride, asked.width)
       and covers(result.rows, result.columns.stride, asked.height)
-      and 0 < result.buffer_rows <= settings.buffer_rows
+      and result.buffer_rows == min(settings.buffer_rows, result.rows)
   }
 
   dpi = settings.dpi else sheet.dpi

@@ -1,3 +1,4 @@
+import ../device { Datasheet }
 import ../fixtures { confetti, small_scanner }
 import ../simulator { Quirks, Simulator }
 
@@ -41,10 +42,27 @@ test "a full buffer backs the carriage up, and it waits there for plenty of room
 
     // It misses the line at 102, brakes for 8 steps, and reverses for 24, of which 12 are slack.
     expect furthest == 110 and sweep.carriage.position == 86 and Device.position == 98
+    since = Device.elapsed
     for _ in 0..100 { expect not sweep.advance(:little) }
-    expect sweep.phase == :waiting
+
+    // Each turn rests for a moment, so that a caller's loop doesn't spin.
+    expect sweep.phase == :waiting and Device.elapsed - since == 200ms
     while not sweep.advance(:plenty) {}
     expect Device.position == 102 and Device.speed == 1000
+  }
+}
+
+test "stops slow a sweep by how many lines apart they are" {
+  (apart, level) = each((100, 5), (101, 9))
+  motor = Motor { ..small_scanner.motor, travel: 1000 }
+  with Device = Simulator(confetti, Datasheet { ..small_scanner, motor }) {
+    var sweep = Sweep.start(motor, 50, 2, 400)
+    for stop in 1..=3 {
+      while sweep.captured < stop * apart { _ = sweep.advance(:plenty) }
+      while sweep.phase != :waiting { expect not sweep.advance(:full) }
+    }
+
+    expect sweep.pace.stops == 3 and sweep.pace.level == level
   }
 }
 
