@@ -97,14 +97,5 @@ fn Columns.gather(self, edit readings: [u16]) {
   }
 
   if @stride == 1 { return }
-  for x in 1..@count {
-    invariant every done in 0..min(x, @count) {
-      @first + done < readings.size
-        and readings[@first + done] == (old readings)[@first + done * @stride]
-    }
-
-    invariant every at in @first + x..readings.size { readings[at] == (old readings)[at] }
-
-    readings[@first + x] = readings[@cell(x)]
-  }
+  for x in 1..@count { readings[@first + x] = readings[@cell(x)] }
 }

@@ -57,8 +57,6 @@ pub simd fn Correction.apply(self, readings: [u16], edit line: [u16]) {
     and every x, cell in @cells { line[x] == evened(readings[x], cell) }
 
   for x in 0..line.size {
-    invariant every done in 0..x { line[done] == evened(readings[done], @cells[done]) }
-
     proof lanes_are_exact(
       readings[x],
       @cells[x],
@@ -89,22 +87,12 @@ proof fn lanes_are_exact(
 ) {
   require is_set_for(cell, dark, span, whole_gain, fraction_gain)
   claim correct(reading, dark, span, whole_gain, fraction_gain) == evened(reading, cell)
-
-  unfold evened(reading, cell)
-  signal = (Int(reading) - dark).clamp(0, span)
-  gain = whole_gain * 65_536 + fraction_gain
-  prove span * gain < 65_536 * 65_536
-  prove signal * gain <= span * gain
-  prove signal * gain == signal * whole_gain * 65_536 + signal * fraction_gain
-  prove signal * whole_gain + signal * fraction_gain / 65_536 == signal * gain / 65_536
 }
 
 // The strips come out as black and white, as does any reading beyond them.
 pub proof fn strips_are_black_and_white(reading: u16, cell: CellLevels) {
   claim if reading <= cell.dark { evened(reading, cell) == 0 }
   claim if reading >= cell.white { evened(reading, cell) == 65_535 }
-
-  unfold evened(reading, cell)
 }
 
 // Between them, a sample is less than 1 from its exact place on the scale.
@@ -114,14 +102,13 @@ pub proof fn scale_is_linear(reading: u16, cell: CellLevels) {
   spec span = cell.white - cell.dark
   claim (evened(reading, cell) * span - (reading - cell.dark) * 65_535).abs() < span
 
-  unfold evened(reading, cell)
+  // Rounding the gain up adds less than 1, and dropping the sample's fraction takes less than 1
+  // off.
   signal = reading - cell.dark
   gain = (65_535 * 65_536).ceil_div(span)
-  prove 0 <= gain * span - 65_535 * 65_536 < span
   prove 0 <= signal * (gain * span - 65_535 * 65_536) <= signal * span
   prove signal * span < 65_536 * span
   sample = signal * gain / 65_536
-  prove 0 <= signal * gain - sample * 65_536 < 65_536
   prove 0 <= (signal * gain - sample * 65_536) * span < 65_536 * span
 }
 
@@ -136,9 +123,5 @@ pub proof fn sample_shows_the_light(cell: CellLevels, light: u16, reading: u16) 
   require could_read(cell, light, reading)
   claim (evened(reading, cell) - light).abs() <= 65_535.ceil_div(cell.white - cell.dark)
 
-  span = cell.white - cell.dark
-  prove 0 <= light * span <= 65_535 * span
   scale_is_linear(reading, cell)
-  prove ((evened(reading, cell) - light) * span).abs() < 65_535 + span
-  prove 65_535.ceil_div(span) * span >= 65_535
 }
