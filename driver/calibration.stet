@@ -98,6 +98,7 @@ pub fn Calibration.cells(self, color: Color) -> [CellLevels] { @levels[Int(color
 // Returns each cell's mean reading, for each color.
 fn average_strip(sheet: Datasheet, strip_at: Int) -> List<List<u16>> fails Fault {
   claim if succeeds { has_every_cell(result, sheet) }
+  claim before Sweep.start(motor, _, _, _) { motor == sheet.motor }
 
   // Each color is read once over each line of the strip, and nowhere else.
   claim never uses Device.read_out except [read_line]

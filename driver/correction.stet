@@ -102,8 +102,7 @@ pub proof fn scale_is_linear(reading: u16, cell: CellLevels) {
   spec span = cell.white - cell.dark
   claim (evened(reading, cell) * span - (reading - cell.dark) * 65_535).abs() < span
 
-  // Rounding the gain up adds less than 1, and dropping the sample's fraction takes less than 1
-  // off.
+  // Rounding the gain up adds less than 1, and dropping the fraction takes less than 1 off.
   signal = reading - cell.dark
   gain = (65_535 * 65_536).ceil_div(span)
   prove 0 <= signal * (gain * span - 65_535 * 65_536) <= signal * span

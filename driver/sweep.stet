@@ -97,6 +97,7 @@ pub fn Sweep.advance(edit self, room: Room) -> Bool fails Fault {
   claim if room == :full and succeeds { not result }
 
   claim @first_at == old @first_at and @pitch == old @pitch and @lines == old @lines
+  claim @carriage.motor == old @carriage.motor
 
   // A fault is final. The motor may have lost steps, so going on could leave a seam.
   @follow_phase(room) catch fault {
