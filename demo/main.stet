@@ -20,11 +20,14 @@ Options is cli.Cli { out as "FILE" }
 fn main() -> u8 {
   options = cli.read<Options>("demo") catch e { return cli.report(e) }
   var scanner = Simulator(slide.sailboat, quirks: Quirks { noise: options.noise })
-  var scan = with Device = edit scanner {
-    Scan.start(filmscan.calibrate(), Settings { dpi: options.dpi })
-  }
+  scan_to_file(edit scanner, options.out.path(), options.dpi, options.row_time)
+  0
+}
 
-  io.save_with(options.out.path(), write => {
+fn scan_to_file(edit scanner: Simulator, out: Path, dpi: Int, row_time: Duration) {
+  var scan = with Device = edit scanner { Scan.start(filmscan.calibrate(), Settings { dpi }) }
+
+  io.save_with(out, write => {
     write("P6\n{scan.width()} {scan.height()}\n65535\n")
     var pixels = List.filled(6 * scan.width(), u8(0)), ready_at = 0s
     while not scan.is_done() {
@@ -33,7 +36,7 @@ fn main() -> u8 {
       _ = scan.take_row(row => {
         row.write_rgb48(edit pixels)
         write(pixels)
-        ready_at = scanner.elapsed + options.row_time
+        ready_at = scanner.elapsed + row_time
       })
     }
   })
@@ -44,5 +47,4 @@ fn main() -> u8 {
   Console.print(
     "{scan.stops().with_noun("stop", "stops")}, ending at {scan.speed()} steps a second"
   )
-  0
 }
