@@ -28,8 +28,8 @@ pub fn calibrate() -> Calibration fails BadCell | Fault uses Device { calibratio
 pub fn resolutions(sheet: Datasheet) -> List<Int> { settings.resolutions(sheet) }
 
 // A scan in progress. It counts the motor's steps, so nothing else may use the device until it
-// ends.
-pub unique type Scan { sweep: Sweep, aligner: Aligner }
+// ends. It can't be dropped, since that could abandon the motor at full speed.
+pub unique type Scan { sweep: Sweep, aligner: Aligner } must finish
   claim @aligner.captures == @sweep.captured
   claim @sweep.lines == @aligner.rows + 2 * @aligner.gap
 
@@ -178,7 +178,9 @@ pub fn Scan.cancel(take self) fails Fault uses Device {
     any Sweep.cancel(canceled) returned _ { is_home(canceled.carriage) }
   }
 
-  @sweep.cancel()
+  Scan { sweep, .. } = take self
+  var unfinished = take sweep
+  unfinished.cancel()
 }
 
 spec fn is_home(carriage: Carriage) -> Bool { carriage.position == 0 and carriage.level == 0 }
