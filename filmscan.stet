@@ -27,6 +27,23 @@ pub fn calibrate() -> Calibration fails BadCell | Fault uses Device { calibratio
 // The resolutions that a scanner can scan at, in dpi, from the highest down.
 pub fn resolutions(sheet: Datasheet) -> List<Int> { settings.resolutions(sheet) }
 
+// Starts a scan, and lends it to `work`. If that returns early or fails, the scan is canceled. A
+// fault of the hardware is always reported, even in place of a failure of `work`.
+pub fn with_scan<T: Owned, E>(
+  calibration: Calibration,
+  settings: Settings,
+  work: fn(edit Scan) -> T fails E,
+) -> T fails BadSettings | Fault | E uses Device {
+  var scan = Scan.start(calibration, settings)
+  outcome = work(edit scan) catch problem {
+    scan.cancel()
+    fail problem
+  }
+
+  scan.cancel()
+  outcome
+}
+
 // A scan in progress. It counts the motor's steps, so nothing else may use the device until it
 // ends. It can't be dropped, since that could abandon the motor at full speed.
 pub unique type Scan { sweep: Sweep, aligner: Aligner } must finish
@@ -50,7 +67,8 @@ pub unique type Scan { sweep: Sweep, aligner: Aligner } must finish
 
 spec fn steps_between_colors(sheet: Datasheet) -> Int { sheet.row_gap * sheet.steps_per_line }
 
-// Homes the carriage, and sets aside all the memory that the scan will use.
+// Homes the carriage, and sets aside all the memory that the scan will use. The caller has to end
+// the scan with `cancel`, so `with_scan` is simpler unless the scan has to be stored.
 pub fn Scan.start(calibration: Calibration, settings: Settings = Settings {}) -> Scan
     fails BadSettings | Fault uses Device {
   claim never uses Device except [Device.datasheet, Carriage.home]
@@ -169,7 +187,7 @@ pub fn Scan.take_row<E>(edit self, receive: fn(Row) fails E) -> Bool fails E {
 // A claim can't name the calls of a closure, but it can name those of this.
 fn hand_over<E>(row: Row, receive: fn(Row) fails E) fails E { receive(row) }
 
-// Gives up the scan, and returns once the carriage has braked and gone home.
+// Gives up whatever is left of the scan, and returns once the carriage has braked and gone home.
 pub fn Scan.cancel(take self) fails Fault uses Device {
   claim never uses Device.capture
   claim never uses Device.step except [Carriage.step]
@@ -178,9 +196,12 @@ pub fn Scan.cancel(take self) fails Fault uses Device {
     any Sweep.cancel(canceled) returned _ { is_home(canceled.carriage) }
   }
 
-  Scan { sweep, .. } = take self
-  var unfinished = take sweep
-  unfinished.cancel()
+  @sweep.cancel() catch fault {
+    Scan { .. } = take self
+    fail fault
+  }
+
+  Scan { .. } = take self
 }
 
 spec fn is_home(carriage: Carriage) -> Bool { carriage.position == 0 and carriage.level == 0 }

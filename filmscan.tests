@@ -28,6 +28,10 @@ fn Scan.finish(edit self, delays: [u8] = []) -> Picture {
   picture
 }
 
+fn scan_with(calibration: Calibration, delays: [u8] = []) -> Picture {
+  with_scan(calibration, Settings {}, scan => scan.finish(delays))
+}
+
 fn scan_confetti(
   settings: Settings = Settings {},
   delays: [u8] = [],
@@ -35,14 +39,15 @@ fn scan_confetti(
   quirks: Quirks = Quirks {},
 ) -> Picture {
   with Device = Simulator(confetti, sheet, quirks) {
-    var scan = Scan.start(calibrate(), settings)
-    picture = scan.finish(delays)
-    expect picture.size == scan.height() and picture[0][0].size == scan.width()
-    expect Device.violations == [] and Device.speed == 0
+    with_scan(calibrate(), settings, scan => {
+      picture = scan.finish(delays)
+      expect picture.size == scan.height() and picture[0][0].size == scan.width()
+      expect Device.violations == [] and Device.speed == 0
 
-    // The motor has come back to home, and the carriage trails it by the slack.
-    expect Device.position == (quirks.slack else sheet.motor.slack)
-    picture
+      // The motor has come back to home, and the carriage trails it by the slack.
+      expect Device.position == (quirks.slack else sheet.motor.slack)
+      picture
+    })
   }
 }
 
@@ -77,26 +82,25 @@ test "a noisy scan stays close to the film, even across stops" {
 test "gears that are looser than their datasheet do leave seams" {
   with Device = Simulator(confetti, small_scanner, Quirks { slack: 20 }) {
     calibration = calibrate()
-    var smooth = Scan.start(calibration)
-    expect worst_error(smooth.finish()) <= 3
-    var interrupted = Scan.start(calibration)
-    expect worst_error(interrupted.finish([40])) > 10_000
+    expect worst_error(scan_with(calibration)) <= 3
+    expect worst_error(scan_with(calibration, delays: [40])) > 10_000
   }
 }
 
 test "a row that the computer fails to receive is offered again" {
   with Device = Simulator(confetti, small_scanner) {
-    var scan = Scan.start(calibrate())
-    for _ in 0..200 { scan.advance() }
-    expect scan.take_row(_ => fail Fault.jammed) fails :jammed
-    expect scan.finish() == scan_confetti()
+    with_scan(calibrate(), Settings {}, scan => {
+      for _ in 0..200 { scan.advance() }
+      expect scan.take_row(_ => fail Fault.jammed) fails :jammed
+      expect scan.finish() == scan_confetti()
+    })
   }
 }
 
 test "a calibration from another kind of scanner is refused" {
   calibration = with Device = Simulator(confetti, small_scanner) { calibrate() }
   with Device = Simulator(confetti) {
-    expect Scan.start(calibration) fails BadSettings.other_scanner
+    expect scan_with(calibration) fails BadSettings.other_scanner
   }
 }
 
@@ -111,7 +115,7 @@ test "a scan or a calibration that doesn't fit on the rail is refused" {
   with Device = Simulator(confetti, Datasheet { ..small_scanner, motor }) {
     calibration = calibrate()
     steps = Device.steps
-    expect Scan.start(calibration) fails Fault.rail_too_short
+    expect scan_with(calibration) fails Fault.rail_too_short
     expect Device.steps == steps
   }
 
@@ -124,7 +128,7 @@ test "a scan or a calibration that doesn't fit on the rail is refused" {
 test "a scan of 129 MB sets aside about half a megabyte" {
   with Device = Simulator(confetti) {
     calibration = calibrate()
-    expect sim.bytes_allocated(() => { _ = Scan.start(calibration) }) < 600_000
+    expect sim.bytes_allocated(() => Scan.start(calibration).cancel()) < 600_000
   }
 }
 
@@ -132,18 +136,20 @@ test "a scan of 129 MB sets aside about half a megabyte" {
 // proved.stet has the exact rule.
 test "running a scan of 200 rows, with stops, takes less memory than 10 of them" {
   with Device = Simulator(confetti, Datasheet { ..slide_scanner, film_lines: 200 }) {
-    var scan = Scan.start(calibrate()), turn = 0
-    allocated = sim.bytes_allocated(() => {
-      while not scan.is_done() {
-        scan.advance()
-        turn += 1
-        if turn % 5 == 0 {
-          _ = scan.take_row(_ => {})
+    with_scan(calibrate(), Settings {}, scan => {
+      var turn = 0
+      allocated = sim.bytes_allocated(() => {
+        while not scan.is_done() {
+          scan.advance()
+          turn += 1
+          if turn % 5 == 0 {
+            _ = scan.take_row(_ => {})
+          }
         }
-      }
-    })
+      })
 
-    expect scan.stops() > 0 and allocated < 10 * 6 * scan.width()
+      expect scan.stops() > 0 and allocated < 10 * 6 * scan.width()
+    })
   }
 }
 
@@ -151,39 +157,50 @@ type Delay = Int where 1 <= it <= 60
 
 test "no turn takes more than one step, from the first run-up to parking" (delay: Delay) {
   with Device = Simulator(confetti, small_scanner) {
-    var scan = Scan.start(calibrate()), turn = 0
-    while not scan.is_done() {
-      steps = Device.steps
-      scan.advance()
-      expect Device.steps - steps <= 1
-      turn += 1
-      if turn % delay == 0 {
-        _ = scan.take_row(_ => {})
+    with_scan(calibrate(), Settings {}, scan => {
+      var turn = 0
+      while not scan.is_done() {
+        steps = Device.steps
+        scan.advance()
+        expect Device.steps - steps <= 1
+        turn += 1
+        if turn % delay == 0 {
+          _ = scan.take_row(_ => {})
+        }
       }
-    }
+    })
   }
 }
 
 type Turns = Int where 0 <= it <= 700
+type DiskFull {}
 
-test "a scan can be canceled at any moment, and the next one is unharmed" (
+fn Scan.take_turns(edit self, turns: Turns, reads: Bool) {
+  for _ in 0..turns {
+    @advance()
+    if reads {
+      _ = @take_row(_ => {})
+    }
+  }
+}
+
+test "the computer can give up or fail at any moment, and the next scan is unharmed" (
   turns: Turns,
   reads: Bool,
 ) {
   with Device = Simulator(confetti, small_scanner) {
     calibration = calibrate()
-    var scan = Scan.start(calibration)
-    for _ in 0..turns {
-      scan.advance()
-      if reads {
-        _ = scan.take_row(_ => {})
-      }
+    if each(true, false) {
+      with_scan(calibration, Settings {}, scan => scan.take_turns(turns, reads))
+    } else {
+      expect with_scan(calibration, Settings {}, scan => {
+        scan.take_turns(turns, reads)
+        fail DiskFull {}
+      }) fails DiskFull {}
     }
 
-    scan.cancel()
     expect Device.speed == 0 and Device.position <= small_scanner.motor.slack
-    var next = Scan.start(calibration)
-    expect next.finish() == scan_confetti() and Device.violations == []
+    expect scan_with(calibration) == scan_confetti() and Device.violations == []
   }
 }
 
@@ -206,8 +223,7 @@ test "a fault ends the scan with the motor at rest, and spoils no row" {
     expect not scan.is_done() and Device.steps == steps
     expect scan.cancel() fails _
 
-    var next = Scan.start(calibration)
-    whole = next.finish()
+    whole = scan_with(calibration)
     expect whole == scan_confetti() and Device.violations == []
     expect 0 < picture.size < 120 and picture == whole[..picture.size]
   }
@@ -238,8 +254,9 @@ test "a fault at any moment is reported, and leaves the motor at rest and the ro
     expect scan.phase() == :failed(fault) and Device.speed == 0 and Device.violations == []
     while scan.take_row_into(edit picture) {}
     captured = Device.captures - Int(not is_jam)
-    expect picture == scan_confetti()[..max(captured - 2 * small_scanner.row_gap, 0)]
     expect not scan.is_done()
+    expect scan.cancel() fails _
+    expect picture == scan_confetti()[..max(captured - 2 * small_scanner.row_gap, 0)]
   }
 }
 
@@ -247,9 +264,19 @@ test "a jam on the way home from a cancel is reported" {
   calibration = with Device = Simulator(confetti, small_scanner) { calibrate() }
   with Device = Simulator(confetti, small_scanner, Quirks { defect: :jam(100) }) {
     var scan = Scan.start(calibration)
-    while Device.steps < 90 { scan.advance() }
+    while Device.steps < 90 { expect scan.advance() succeeds }
     expect scan.cancel() fails :jammed
     expect Device.speed == 0 and Device.steps == 101
+  }
+}
+
+test "a jam on the way home is reported, even though the computer failed first" {
+  calibration = with Device = Simulator(confetti, small_scanner) { calibrate() }
+  with Device = Simulator(confetti, small_scanner, Quirks { defect: :jam(100) }) {
+    expect with_scan(calibration, Settings {}, scan => {
+      while Device.steps < 90 { scan.advance() }
+      fail DiskFull {}
+    }) fails Fault.jammed
   }
 }
 
@@ -260,32 +287,34 @@ test "a fault during calibration is reported" {
   }) fails Fault.sensor_failed
 }
 
+data Pacing { stops: Int, speed: Int }
+
 // Scans 2,000 rows for a computer that takes `time_per_row` over each, by the simulator's clock.
-fn scan_for_computer(time_per_row: Duration) -> Scan {
+fn scan_for_computer(time_per_row: Duration) -> Pacing {
   with Device = Simulator(confetti, Datasheet { ..slide_scanner, cells: 1 }) {
     area = Area { left: 0, top: 0, width: 1, height: 2000 }
-    var scan = Scan.start(calibrate(), Settings { area }), picture: Picture = [], ready_at = 0s
-    while not scan.is_done() {
-      scan.advance()
-      if Device.elapsed >= ready_at and scan.take_row_into(edit picture) {
-        ready_at = Device.elapsed + time_per_row
+    with_scan(calibrate(), Settings { area }, scan => {
+      var picture: Picture = [], ready_at = 0s
+      while not scan.is_done() {
+        scan.advance()
+        if Device.elapsed >= ready_at and scan.take_row_into(edit picture) {
+          ready_at = Device.elapsed + time_per_row
+        }
       }
-    }
 
-    expect picture.size == 2000 and worst_error(picture) <= 3 and Device.violations == []
-    scan
+      expect picture.size == 2000 and worst_error(picture) <= 3 and Device.violations == []
+      Pacing { stops: scan.stops(), speed: scan.speed() }
+    })
   }
 }
 
 test "a computer that keeps up gets top speed and no stops" {
-  scan = scan_for_computer(2ms)
-  expect scan.stops() == 0 and scan.speed() == 2000
+  expect scan_for_computer(2ms) == Pacing { stops: 0, speed: 2000 }
 }
 
 test "a scan slows until the computer keeps up, and then stops no more" {
   // This computer can follow 1,000 steps a second, and the speeds are 2,000, 1,428, 1,000 and 721.
-  scan = scan_for_computer(4ms)
-  expect scan.stops() == 6 and scan.speed() == 1000
+  expect scan_for_computer(4ms) == Pacing { stops: 6, speed: 1000 }
 }
 
 type Small = Int where 0 <= it <= 3

@@ -22,8 +22,8 @@ pub fn scanning_never_allocates(take scan: Scan, sheet: Datasheet) fails Fault {
   claim never allocates
 
   with Device = (IdleScanner { sheet }) {
-    scan.advance()
+    scan.advance() catch _ {}
     _ = scan.take_row(_ => {})
-    if not scan.is_done() { scan.cancel() }
+    scan.cancel()
   }
 }

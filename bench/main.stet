@@ -1,6 +1,6 @@
 // Times the driver alone on a whole slide, with a device that does next to no work.
 
-import filmscan { Calibration, Scan }
+import filmscan { Calibration, Settings }
 import filmscan/device { Color, Datasheet, Device, Direction, PositiveFigure }
 import filmscan/simulator { slide_scanner }
 
@@ -25,15 +25,17 @@ InstantScanner is Device {
 
 fn time_scan(name: Str, calibration: Calibration, interleaves: Bool) {
   start = Clock.monotonic()
-  var scan = Scan.start(calibration), checksum = 0
-  var pixels = List.filled(6 * scan.width(), u8(0))
-  while not scan.is_done() {
-    scan.advance()
-    _ = scan.take_row(row => {
-      if interleaves { row.write_rgb48(edit pixels) }
-      checksum += Int(row.green[row.index % row.green.size]) + pixels[row.index]
-    })
-  }
+  var checksum = 0
+  filmscan.with_scan(calibration, Settings {}, scan => {
+    var pixels = List.filled(6 * scan.width(), u8(0))
+    while not scan.is_done() {
+      scan.advance()
+      _ = scan.take_row(row => {
+        if interleaves { row.write_rgb48(edit pixels) }
+        checksum += Int(row.green[row.index % row.green.size]) + pixels[row.index]
+      })
+    }
+  })
 
   Console.print("{name}: {Clock.monotonic() - start}, with checksum {checksum}")
 }

@@ -24,9 +24,24 @@ fn main() -> u8 {
   0
 }
 
+// This can't use `with_scan`, because it reads the scanner's clock between the driver's calls.
 fn scan_to_file(edit scanner: Simulator, out: Path, dpi: Int, row_time: Duration) {
   var scan = with Device = edit scanner { Scan.start(filmscan.calibrate(), Settings { dpi }) }
+  save_picture(edit scan, edit scanner, out, row_time) catch problem {
+    with Device = edit scanner { scan.cancel() }
+    fail problem
+  }
 
+  Console.print(
+    "{scan.width()} by {scan.height()} pixels in {scanner.elapsed.seconds()} simulated seconds"
+  )
+  Console.print(
+    "{scan.stops().with_noun("stop", "stops")}, ending at {scan.speed()} steps a second"
+  )
+  with Device = edit scanner { scan.cancel() }
+}
+
+fn save_picture(edit scan: Scan, edit scanner: Simulator, out: Path, row_time: Duration) {
   io.save_with(out, write => {
     write("P6\n{scan.width()} {scan.height()}\n65535\n")
     var pixels = List.filled(6 * scan.width(), u8(0)), ready_at = 0s
@@ -40,11 +55,4 @@ fn scan_to_file(edit scanner: Simulator, out: Path, dpi: Int, row_time: Duration
       })
     }
   })
-
-  Console.print(
-    "{scan.width()} by {scan.height()} pixels in {scanner.elapsed.seconds()} simulated seconds"
-  )
-  Console.print(
-    "{scan.stops().with_noun("stop", "stops")}, ending at {scan.speed()} steps a second"
-  )
 }
