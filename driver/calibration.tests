@@ -77,3 +77,33 @@ test "a cell is saturated only at full scale" {
   expect measure_even_sensor(0, 65_534) == CellLevels { dark: 0, white: 65_534 }
   expect measure_even_sensor(0, 65_535) fails BadCell.saturated(:red, 0)
 }
+
+// The same, but its red cells read the next of `whites` over each line of the white strip.
+type UnevenStrip { whites: List<u16> }
+
+UnevenStrip is Device {
+  forward datasheet, is_behind_home, step, rest, capture
+
+  fn read_out(edit self, color: Color, edit readings: [u16]) {
+    Device.read_out(color, edit readings)
+    if color == :red and readings[0] >= 10_000 { readings.fill(@whites.remove(0)) }
+  }
+}
+
+// Of the strip's 16 lines, the first `clipped` read full scale, and the others read `white`.
+fn measure_clipped(clipped: Int, white: u16) -> u16 {
+  whites = List.filled_by(16, line => if line < clipped { u16(65_535) } else { white })
+  with Device = Simulator(confetti, small_scanner) {
+    with Device = (UnevenStrip { whites }) { calibrate().cells(:red)[0].white }
+  }
+}
+
+test "dust or noise on the white strip doesn't hide a saturated cell" {
+  expect measure_clipped(each(15, 8), each(50_000, 65_500)) fails BadCell.saturated(:red, 0)
+}
+
+test "a cell that only touches full scale now and then is usable" {
+  expect measure_clipped(1, 65_375) == 65_385
+  expect measure_clipped(7, 65_375) == 65_445
+  expect measure_clipped(7, 65_534) == 65_534
+}
