@@ -111,6 +111,15 @@ fn average_strip(sheet: Datasheet, strip_at: Int) -> List<List<u16>> fails Fault
     every color: Color { lines_read(read_line.calls, color) == sheet.strip_lines }
   }
 
+  // A cell is at full scale, which no Calibration allows, if it clipped on at least half the lines.
+  claim if succeeds {
+    every color: Color {
+      every x, level in result[Int(color)] {
+        (level == 65_535) == (2 * times_clipped(read_line.calls, color, x) >= sheet.strip_lines)
+      }
+    }
+  }
+
   // Each mean is within a half of the exact one.
   claim if succeeds {
     every color: Color {
@@ -185,6 +194,12 @@ spec fn total_read(calls: [CallOf<read_line>], color: Color, x: Int) -> Int {
     some(line) if line.color == color => Int(line.readings.get(x) else 0)
     else => 0
   })
+}
+
+spec fn times_clipped(calls: [CallOf<read_line>], color: Color, x: Int) -> Int {
+  calls.count(
+    call => call.result is some(line) and line.color == color and line.readings.get(x) == 65_535
+  )
 }
 
 spec fn adds_up(totals: [List<Int>], calls: [CallOf<read_line>]) -> Bool {
