@@ -20,6 +20,7 @@
 - A lower resolution uses every nth cell and line, without averaging, and rounds the picture's size up. It's refused unless n divides the gap between the color rows.
 - An area is given in the sensor's own cells and lines, and is refused if it's empty or partly off the slide.
 - A reading that's darker than the dark strip comes out as 0, and one that's brighter than the white strip as 65,535. Samples are linear, with no gamma.
+- A cell is saturated if at least half its readings of the white strip are at full scale.
 - A hardware fault ends the scan for good, with the motor at rest. Rows that were finished can still be taken.
 - If the home switch is stuck, homing can't know where the rail ends. It creeps at the start speed until the carriage jams or it has covered the rail's length, and then fails.
 - A calibration is refused by a scanner with a different datasheet.

@@ -1,6 +1,6 @@
 // Measures what each cell of the sensor reads over the dark strip and over the white one.
 
-import ../device { Color, Datasheet, Device, Fault }
+import ../device { Color, Datasheet, Device, Fault, PositiveFigure }
 import ./carriage { Carriage }
 import ./stagger
 import ./sweep { Sweep, was_captured_at }
@@ -95,7 +95,7 @@ fn Calibration.of_strips(sheet: Datasheet, darks: [List<u16>], whites: [List<u16
 // What was measured for each cell in one color's row.
 pub fn Calibration.cells(self, color: Color) -> [CellLevels] { @levels[Int(color)] }
 
-// Returns each cell's mean reading, for each color.
+// Returns each cell's level over a strip, for each color.
 fn average_strip(sheet: Datasheet, strip_at: Int) -> List<List<u16>> fails Fault {
   claim if succeeds { has_every_cell(result, sheet) }
   claim before Sweep.start(motor, _, _, _) { motor == sheet.motor }
@@ -120,12 +120,13 @@ fn average_strip(sheet: Datasheet, strip_at: Int) -> List<List<u16>> fails Fault
     }
   }
 
-  // Each mean is within a half of the exact one.
+  // Any other level is within a half of the exact mean.
   claim if succeeds {
     every color: Color {
-      every x, mean in result[Int(color)] {
-        2 * (mean * sheet.strip_lines - total_read(read_line.calls, color, x)).abs()
-          <= sheet.strip_lines
+      every x, level in result[Int(color)] {
+        level == 65_535
+          or 2 * (level * sheet.strip_lines - total_read(read_line.calls, color, x)).abs()
+            <= sheet.strip_lines
       }
     }
   }
@@ -137,9 +138,9 @@ fn average_strip(sheet: Datasheet, strip_at: Int) -> List<List<u16>> fails Fault
     sheet.steps_per_line,
     stagger.captures_for(lines, sheet.row_gap),
   )
-  var totals = Color.all.map(_ => List.filled(sheet.cells, 0))
+  var tallies = Color.all.map(_ => List.filled(sheet.cells, Tally {}))
   while sweep.phase != :parked {
-    invariant has_every_cell(totals, sheet) and adds_up(totals, read_line.calls)
+    invariant has_every_cell(tallies, sheet) and adds_up(tallies, read_line.calls)
     invariant sweep.first_at == strip_at and sweep.pitch == sheet.steps_per_line
     invariant every color: Color {
       lines_read(read_line.calls, color) == lines_passed(color, sweep.captured, sheet)
@@ -148,7 +149,7 @@ fn average_strip(sheet: Datasheet, strip_at: Int) -> List<List<u16>> fails Fault
     capture = sweep.captured
     if not sweep.advance(:plenty) { continue }
     for done, color in Color.all {
-      invariant has_every_cell(totals, sheet) and adds_up(totals, read_line.calls)
+      invariant has_every_cell(tallies, sheet) and adds_up(tallies, read_line.calls)
       invariant every other: Color {
         lines_read(read_line.calls, other)
           == lines_passed(other, capture + Int(Int(other) < done), sheet)
@@ -156,18 +157,33 @@ fn average_strip(sheet: Datasheet, strip_at: Int) -> List<List<u16>> fails Fault
 
       if stagger.line_under(color, capture, sheet.row_gap, lines) is none { continue }
       prove lines_read(read_line.calls, color) + Int(color) * sheet.row_gap == capture
-      add_readings(edit totals[Int(color)], read_line(color, sheet.cells).readings)
+      add_readings(edit tallies[Int(color)], read_line(color, sheet.cells).readings)
     }
   }
 
-  totals.map(row => row.map(total => u16((total + lines / 2) / lines)))
+  tallies.map(row => row.map(tally => tally.level(lines)))
 }
 
-fn add_readings(edit totals: [Int], readings: [u16]) {
-  require readings.size == totals.size
-  claim every x, reading in readings { totals[x] == (old totals)[x] + reading }
+// The sum of one cell's readings, and how many of them were at full scale.
+data Tally { total: Int = 0, clipped: Int = 0 }
 
-  for x, reading in readings { totals[x] += reading }
+// A cell that mostly clips is really past full scale. Its mean would hide that, if dust or noise
+// dimmed a single line.
+fn Tally.level(self, lines: PositiveFigure) -> u16 {
+  if 2 * @clipped >= lines { u16.max_value() } else { u16((@total + lines / 2) / lines) }
+}
+
+fn add_readings(edit tallies: [Tally], readings: [u16]) {
+  require readings.size == tallies.size
+  claim every x, reading in readings {
+    tallies[x].total == (old tallies)[x].total + reading
+      and tallies[x].clipped == (old tallies)[x].clipped + Int(reading == 65_535)
+  }
+
+  for x, reading in readings {
+    tallies[x].total += reading
+    tallies[x].clipped += Int(reading == u16.max_value())
+  }
 }
 
 data Line { color: Color, readings: List<u16> }
@@ -202,9 +218,13 @@ spec fn times_clipped(calls: [CallOf<read_line>], color: Color, x: Int) -> Int {
   )
 }
 
-spec fn adds_up(totals: [List<Int>], calls: [CallOf<read_line>]) -> Bool {
-  totals.size == 3 and every color: Color {
-    every x, total in totals[Int(color)] { total == total_read(calls, color, x) }
+spec fn adds_up(tallies: [List<Tally>], calls: [CallOf<read_line>]) -> Bool {
+  tallies.size == 3 and every color: Color {
+    every x, tally in tallies[Int(color)] {
+      tally.total == total_read(calls, color, x)
+        and tally.clipped == times_clipped(calls, color, x)
+        and tally.total <= 65_534 * lines_read(calls, color) + tally.clipped
+    }
   }
 }
 
