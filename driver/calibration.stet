@@ -47,6 +47,29 @@ pub fn calibrate() -> Calibration fails Fault | BadCell {
       and result.is_from_strip(result.sheet.white_strip_at, is_white: true)
   }
 
+  // It only blames a cell that the strips showed to have that defect.
+  claim if fails BadCell.saturated(color, x) {
+    any average_strip(sheet, at) returned whites {
+      at == sheet.white_strip_at
+        and has_every_cell(whites, sheet)
+        and x < sheet.cells
+        and whites[Int(color)][x] == 65_535
+    }
+  }
+
+  claim if fails BadCell.dead(color, x) {
+    any average_strip(sheet, dark_at) returned darks {
+      any average_strip(_, white_at) returned whites {
+        dark_at == sheet.dark_strip_at
+          and white_at == sheet.white_strip_at
+          and has_every_cell(darks, sheet)
+          and has_every_cell(whites, sheet)
+          and x < sheet.cells
+          and whites[Int(color)][x] <= darks[Int(color)][x] + sheet.min_response
+      }
+    }
+  }
+
   sheet = Device.datasheet()
   darks = average_strip(sheet, sheet.dark_strip_at)
   whites = average_strip(sheet, sheet.white_strip_at)
@@ -100,6 +123,12 @@ fn average_strip(sheet: Datasheet, strip_at: Int) -> List<List<u16>> fails Fault
   claim if succeeds { has_every_cell(result, sheet) }
   claim before Sweep.start(motor, _, _, _) { motor == sheet.motor }
 
+  // It ends parked, since the next homing would stop a moving carriage dead.
+  claim Carriage.home.calls.size <= 1
+  claim if succeeds {
+    last Sweep.advance(ended, _) returned _ and ended.phase == :parked
+  }
+
   // Each color is read once over each line of the strip, and nowhere else.
   claim never uses Device.read_out except [read_line]
   claim before read_line(color, _) {
@@ -141,6 +170,10 @@ fn average_strip(sheet: Datasheet, strip_at: Int) -> List<List<u16>> fails Fault
   var tallies = Color.all.map(_ => List.filled(sheet.cells, Tally {}))
   while sweep.phase != :parked {
     invariant has_every_cell(tallies, sheet) and adds_up(tallies, read_line.calls)
+    invariant if sweep.phase == :parked {
+      last Sweep.advance(ended, _) returned _ and ended.phase == :parked
+    }
+
     invariant sweep.first_at == strip_at and sweep.pitch == sheet.steps_per_line
     invariant every color: Color {
       lines_read(read_line.calls, color) == lines_passed(color, sweep.captured, sheet)

@@ -71,6 +71,7 @@ pub fn Sweep.start(motor: Motor, first_at: Int, pitch: Size, lines: Size) -> Swe
       and result.pitch == pitch
       and result.lines == lines
       and result.captured == 0
+      and result.phase == :positioning
       and result.carriage.motor == motor
   }
 
