@@ -159,6 +159,9 @@ pub fn Scan.advance(edit self) fails Fault uses Device {
   claim fails == (@phase() is :failed(_))
   claim if had_failed { Device.step never called and Device.capture never called }
 
+  // If the sensor fails, the carriage brakes to rest. A step that fails has stopped it anyway.
+  claim if fails and not had_failed { @sweep.carriage.level == 0 or Device.step failed _ }
+
   // A stop or a change of speed takes no row.
   claim @rows_taken() == (old self).rows_taken()
 
@@ -167,7 +170,7 @@ pub fn Scan.advance(edit self) fails Fault uses Device {
 
 // Lends the next row to `receive`, if one is ready, and returns whether it did. If `receive` fails,
 // the row isn't lost, and the next call offers it again.
-pub fn Scan.take_row<E>(edit self, receive: fn(Row) fails E) -> Bool fails E {
+pub fn Scan.take_row<E>(edit self, receive: fn(Row) fails E) -> Bool fails E uses nothing {
   claim if succeeds { result == (old @aligner.waiting() > 0) }
   claim @rows_taken() == (old self).rows_taken() + Int(succeeds and result)
   claim every color: Color { @aligner.sensed(color) == (old @aligner).sensed(color) }
