@@ -162,11 +162,18 @@ pub fn Scan.advance(edit self) fails Fault uses Device {
   // If the sensor fails, the carriage brakes to rest. A step that fails has stopped it anyway.
   claim if fails and not had_failed { @sweep.carriage.level == 0 or Device.step failed _ }
 
+  // Once the computer has caught up, every turn gets closer to the end.
+  claim if succeeds and (old @aligner).waiting() == 0 and (old self).phase() != :parked {
+    @work_left() < (old self).work_left()
+  }
+
   // A stop or a change of speed takes no row.
   claim @rows_taken() == (old self).rows_taken()
 
   if @sweep.advance(@aligner.room()) { @aligner.store_capture() }
 }
+
+internal spec fn Scan.work_left(self) -> (Int, Int) { @sweep.work_left() }
 
 // Lends the next row to `receive`, if one is ready, and returns whether it did. If `receive` fails,
 // the row isn't lost, and the next call offers it again.

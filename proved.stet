@@ -1,7 +1,7 @@
 // Rules about using the package as a whole. Each function here makes the real calls.
 
 import ./device { Color, Datasheet, Device, Direction, Fault, PositiveFigure }
-import ./filmscan { Scan }
+import ./filmscan { BadCell, BadSettings, Scan, Settings }
 
 // A device that needs no memory of its own.
 type IdleScanner { sheet: Datasheet }
@@ -25,5 +25,31 @@ pub fn scanning_never_allocates(take scan: Scan, sheet: Datasheet) fails Fault {
     scan.advance() catch _ {}
     _ = scan.take_row(_ => {})
     scan.cancel()
+  }
+}
+
+// Nothing hangs, whatever the device answers, so long as it does answer.
+pub fn starting_ends(settings: Settings) -> Scan fails BadCell | BadSettings | Fault uses Device {
+  claim terminates
+
+  Scan.start(filmscan.calibrate(), settings)
+}
+
+pub fn canceling_ends(take scan: Scan) fails Fault uses Device {
+  claim terminates
+
+  scan.cancel()
+}
+
+// However far behind the computer has been, once it keeps asking, it gets every row.
+pub fn scanning_ends(edit scan: Scan) fails Fault uses Device {
+  claim terminates
+  claim if succeeds { scan.rows_taken() == scan.height() }
+
+  while not scan.is_done() {
+    decreases (scan.height() - scan.rows_taken(), scan.work_left().0, scan.work_left().1)
+
+    scan.advance()
+    _ = scan.take_row(_ => {})
   }
 }

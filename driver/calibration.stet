@@ -169,6 +169,7 @@ fn average_strip(sheet: Datasheet, strip_at: Int) -> List<List<u16>> fails Fault
   )
   var tallies = Color.all.map(_ => List.filled(sheet.cells, Tally {}))
   while sweep.phase != :parked {
+    decreases (sweep.work_left().0, sweep.work_left().1)
     invariant has_every_cell(tallies, sheet) and adds_up(tallies, read_line.calls)
     invariant if sweep.phase == :parked {
       last Sweep.advance(ended, _) returned _ and ended.phase == :parked

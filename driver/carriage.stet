@@ -90,10 +90,21 @@ pub fn Carriage.is_steady(self) -> Bool {
 
 pub fn Carriage.rests_at(self, mark: Int) -> Bool { @level == 0 and @position == mark }
 
+// The steps and rests that it takes to be at rest at `mark`.
+pub spec fn Carriage.moves_to(self, mark: Int) -> Int {
+  claim result >= 0
+
+  if @level == 0 { return (mark - @position).abs() + Int(mark != @position) }
+  ahead = if @direction == :forward { mark - @position } else { @position - mark }
+  overshoot = @level - 1 - ahead
+  if overshoot > 0 { @level + overshoot + 1 } else { ahead + 1 }
+}
+
 // Makes one move toward resting at `mark`. If the carriage is heading away, or is too fast to stop
 // there, it brakes and comes back.
 pub fn Carriage.step_toward(edit self, mark: Int) fails Fault {
   proved require 0 <= mark <= @motor.travel
+  claim if succeeds { @moves_to(mark) == max((old self).moves_to(mark) - 1, 0) }
 
   direction: Direction = if @level > 0 {
     @direction
@@ -111,7 +122,11 @@ pub fn Carriage.step_toward(edit self, mark: Int) fails Fault {
 pub fn Carriage.move_to(edit self, mark: Int) fails Fault {
   proved require 0 <= mark <= @motor.travel
 
-  while not @rests_at(mark) { @step_toward(mark) }
+  while not @rests_at(mark) {
+    decreases @moves_to(mark)
+
+    @step_toward(mark)
+  }
 }
 
 pub fn Carriage.brake(edit self) fails Fault {

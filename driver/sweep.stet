@@ -58,6 +58,21 @@ spec fn will_be_steady(carriage: Carriage, level: Int, line_at: Int) -> Bool {
     and steps_at_level > motor.settle_steps
 }
 
+// The lines that are left, and a limit on the turns until the next one, or until it's parked.
+pub spec fn Sweep.work_left(self) -> (Int, Int) {
+  line_at = @first_at + @captured * @pitch
+  approach = run_up(@carriage.motor, @pace.level)
+  turns = match @phase {
+    :positioning => @carriage.moves_to(line_at - approach) + approach + 2
+    :waiting => line_at - @carriage.position + 1
+    :running => line_at - @carriage.position
+    :parking => @carriage.moves_to(0) + 1
+    :parked | :failed(_) => 0
+  }
+
+  (@lines - @captured, turns)
+}
+
 // Whether the latest capture was made at this position.
 pub spec fn was_captured_at(position: Int) -> Bool {
   last Carriage.capture(over) returned _ and over.position == position
@@ -97,6 +112,12 @@ pub fn Sweep.advance(edit self, room: Room) -> Bool fails Fault {
   claim if room == :full { Device.capture never called }
   claim if room == :full and succeeds { not result }
 
+  // With plenty of room, every turn gets closer to the end.
+  claim if succeeds and room == :plenty and old @phase != :parked {
+    @work_left() < (old self).work_left()
+  }
+
+  claim if fails and old @phase is not :failed(_) { @carriage.level == 0 or Device.step failed _ }
   claim @first_at == old @first_at and @pitch == old @pitch and @lines == old @lines
   claim @carriage.motor == old @carriage.motor
 
