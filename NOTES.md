@@ -4,6 +4,12 @@
 - **Should a scan that has slowed down speed up again?** SPEC.md only says that it slows. Nothing may be captured during a change of speed, so speeding up would cost a stop of its own. For now a scan stays slow to its end, and the next one starts at full speed.
 - **Should a dead sensor cell be painted over?** Filling it in from its neighbors would put invented pixels in a photograph. For now calibration fails, and names the cell.
 - **How is a line exposed?** A scan that slows down has to match one that doesn't, so the exposure can't depend on the speed. The driver assumes a lamp that gives each line one short flash, which is always the same.
+- **What should happen if the computer blocks between two calls of `advance`?** The motor then gets no steps, and the driver goes on as if it were still at speed, so a row can be captured while the carriage is unsteady. For now the caller mustn't block, even in `receive`, and the driver can't tell if it did. A device could report a late step, or have a timer of its own that drives the scan.
+- **Should stops count as frequent with a large buffer?** A scan only resumes at half full, so with over 200 rows of buffer it never slows. For a computer that takes 4 ms a row, a whole slide has 6 stops with 8 rows and 45 with 100, and takes as long either way. The limit of 200 could grow with the buffer instead.
+- **Should a calibration be tied to one machine?** One from another scanner of the same model is accepted, and streaks the picture. Refusing it would need a serial number from the device.
+- **Should the driver refuse a second user of the device?** Calibrating in the middle of a scan loses that scan its place, and can run the carriage into the end of the rail. For now that's the caller's rule to keep. Enforcing it would need a lock or a step counter in the device.
+- **May homing touch the end of the rail if the home switch is stuck?** For now it creeps at the start speed until the carriage jams or it has covered the rail's length, and then fails. If the datasheet said how far the rail goes behind home, a switch that's stuck pressed could be caught within a few steps.
+- **Should a cell that reads 0 on the dark strip be refused?** It may be clipping, and would then lose shadow detail. For now it's accepted, since a good sensor may read exactly 0 there.
 
 ## Rules that must always hold
 1. I get every row of my picture exactly once, from top to bottom.
@@ -12,17 +18,16 @@
 4. No row is captured while the carriage is speeding up, slowing down or taking up the gear slack.
 5. An even patch of film comes out even, however much the sensor's cells differ.
 6. A scan holds only a few lines in memory, however long the slide or slow my computer.
-7. The motor is never asked for more than it can do, and the carriage never hits the end of its rail.
+7. The motor is never asked for more than it can do, and the carriage never hits the end of its rail, so long as the home switch works.
 
 ## Other rules
 - The carriage stops only when it reaches a line that there's no room for, and sets off again once the buffer is at most half full.
-- Stops are frequent when three at one speed fall within 200 lines. The scan then loses about 30% of its speed, down to the motor's start speed.
+- Stops are frequent when three at one speed fall within 200 rows of the picture. The scan then drops halfway down the motor's ramp, but never below the start speed. On the simulated slide scanner that takes off 25% to 45% of the speed. A motor that reaches top speed in one step drops straight to its start speed.
 - A lower resolution uses every nth cell and line, without averaging, and rounds the picture's size up. It's refused unless n divides the gap between the color rows.
 - An area is given in the sensor's own cells and lines, and is refused if it's empty or partly off the slide.
 - A reading that's darker than the dark strip comes out as 0, and one that's brighter than the white strip as 65,535. Samples are linear, with no gamma.
 - A cell is saturated if at least half its readings of the white strip are at full scale.
 - A hardware fault ends the scan for good, with the motor at rest. Rows that were finished can still be taken.
-- If the home switch is stuck, homing can't know where the rail ends. It creeps at the start speed until the carriage jams or it has covered the rail's length, and then fails.
 - A calibration is refused by a scanner with a different datasheet.
-- A scan or a calibration is refused if the rail has no room for its run-up or its braking.
+- A scan or a calibration is refused if the rail has no room for its run-up or its braking at top speed.
 - A carriage is parked when its motor is back at home. Having come backward, the carriage itself stops short by the gear slack.

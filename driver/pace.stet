@@ -17,7 +17,7 @@ pub type Pace {
 
 pub fn Pace.new(level: Level) -> Pace { Pace { level } }
 
-// Halving the level takes about 30% off the speed, and never goes below the start speed.
+// On a long ramp, halving the level takes about 30% off the speed. It never goes below level 1.
 pub fn Pace.note_stop(edit self, line: Size) {
   @stops += 1
   if @stop_before_last is some(earlier) and line - earlier <= frequent_within {
