@@ -5,6 +5,7 @@
 - **Should a dead sensor cell be painted over?** Filling it in from its neighbors would put invented pixels in a photograph. For now calibration fails, and names the cell.
 - **How is a line exposed?** A scan that slows down has to match one that doesn't, so the exposure can't depend on the speed. The driver assumes a lamp that gives each line one short flash, which is always the same.
 - **What should happen if the computer blocks between two calls of `advance`?** The motor then gets no steps, and the driver goes on as if it were still at speed, so a row can be captured while the carriage is unsteady. For now the caller mustn't block, even in `receive`, and the driver can't tell if it did. A device could report a late step, or have a timer of its own that drives the scan.
+- **Should a device be able to wait?** SPEC.md only speaks of a simulated scanner. For now a `Device` can poll, but the compiler refuses one that sleeps or waits for a reply. Allowing that would give each of its operations a time limit, and the driver a new fault to handle.
 - **Should stops count as frequent with a large buffer?** A scan only resumes at half full, so with over 200 rows of buffer it never slows. For a computer that takes 4 ms a row, a whole slide has 6 stops with 8 rows and 45 with 100, and takes as long either way. The limit of 200 could grow with the buffer instead.
 - **Should a calibration be tied to one machine?** One from another scanner of the same model is accepted, and streaks the picture. Refusing it would need a serial number from the device.
 - **Should the driver refuse a second user of the device?** Calibrating in the middle of a scan loses that scan its place, and can run the carriage into the end of the rail. For now that's the caller's rule to keep. Enforcing it would need a lock or a step counter in the device.
