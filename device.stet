@@ -37,12 +37,13 @@ pub data Datasheet {
   film_lines: PositiveFigure,
 }
 
-pub type Fault = jammed | sensor_failed | home_not_found | rail_too_short
+pub type Fault = jammed | late | sensor_failed | home_not_found | rail_too_short
 
 pub Fault is Shown {
   fn text(self) -> Text {
     match self {
       :jammed => "the carriage is jammed"
+      :late => "the computer was away for too long while the motor was turning"
       :sensor_failed => "the sensor didn't capture a line"
       :home_not_found => "the carriage couldn't find its home switch"
       :rail_too_short => "the rail has no room for the carriage to speed up or slow down"

@@ -387,3 +387,40 @@ test "on any scanner, an interrupted scan matches an uninterrupted one and the f
   expect picture.size == (40 - top).ceil_div(stride)
   expect worst_error(picture, left, top, stride) <= 3
 }
+
+// The slide scanner, cut down to a few cells to keep the tests quick.
+const narrow_scanner = Datasheet { ..slide_scanner, cells: 3 }
+
+fn undisturbed_slide() -> Picture { scan_confetti(sheet: narrow_scanner) }
+
+// Takes each row as soon as it's ready, until it has `count` of them. None of that may fail.
+fn Scan.take_rows(edit self, count: Int) -> Picture {
+  var picture: Picture = []
+  while picture.size < count {
+    expect @advance() succeeds
+    _ = @take_row_into(edit picture)
+  }
+
+  picture
+}
+
+test "a pause at speed ends the scan, and a new one can pick up where it left off" {
+  whole = undisturbed_slide()
+  with Device = Simulator(confetti, narrow_scanner) {
+    calibration = calibrate()
+    var scan = Scan.start(calibration)
+    expect scan.take_rows(100) == whole[..100]
+    for time in each([20ms, 0s], [501us, 0s], [300us, 300us]) { Device.pause(time) }
+
+    (steps, captures) = (Device.steps, Device.captures)
+    for _ in 0..3 { expect scan.advance() fails :late }
+    expect Device.steps == steps and Device.captures == captures
+    expect not scan.take_row(_ => {})
+    expect Device.speed == 0 and Device.violations == []
+    expect scan.cancel() fails :late
+
+    area = Area { left: 0, top: 100, width: narrow_scanner.cells, height: 5570 }
+    expect with_scan(calibration, Settings { area }, rest => rest.finish()) == whole[100..]
+    expect whole.size == 5670 and Device.violations == []
+  }
+}

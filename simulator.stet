@@ -72,8 +72,9 @@ pub type Simulator {
   cells: List<List<Cell>>,
   rng: random.Rng,
   direction: Direction = :forward,
-  play: Int = 0,           // The forward steps that the motor can take before the gears engage.
+  play: Int = 0,  // The forward steps that the motor can take before the gears engage.
   steady_steps: Int = -1,  // Forward steps since the one that changed its speed, or -1 if none.
+  away: Duration = 0s,  // How long the turning motor has been kept waiting since its latest step.
   latched_at: Int? = none,
   pub readonly position: Int,  // Where the carriage really is, in steps from home.
   pub readonly speed: Figure = 0,
@@ -111,6 +112,14 @@ fn new_cell(x: Int, cells: PositiveFigure, edit rng: random.Rng) -> Cell {
   }
 }
 
+// Lets time pass between calls, as it does when the computer is held up.
+pub fn Simulator.pause(edit self, time: Duration) {
+  require time >= 0s
+
+  @elapsed += time
+  if @speed > 0 { @away += time }
+}
+
 pub Simulator is Device {
   fn datasheet(self) -> Datasheet { @sheet }
 
@@ -119,6 +128,7 @@ pub Simulator is Device {
   }
 
   fn step(edit self, direction: Direction, speed: PositiveFigure) fails Fault {
+    if @away > 1s / speed { @stand_still() }
     @check_motor(direction, speed)
     @steps += 1
     if @quirks.defect == :jam(@steps - 1) { @jam() }
@@ -133,7 +143,8 @@ pub Simulator is Device {
     @steady_steps = if moved <= 0 { -1 } else if speed != @speed { 0 } else { @steady_steps + 1 }
     @direction = direction
     @speed = speed
-    @elapsed += 1s / speed
+    @elapsed += 1s / speed - @away
+    @away = 0s
   }
 
   fn rest(edit self) {
@@ -200,6 +211,7 @@ fn Simulator.jam(edit self) fails Fault {
 fn Simulator.stand_still(edit self) {
   @speed = 0
   @steady_steps = -1
+  @away = 0s
 }
 
 // Works out the light that reaches each cell of a row that's `at` steps along the rail.
