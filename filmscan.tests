@@ -424,3 +424,60 @@ test "a pause at speed ends the scan, and a new one can pick up where it left of
     expect whole.size == 5670 and Device.violations == []
   }
 }
+
+// The motor's speed before each turn of an undisturbed scan, and after the last.
+fn speeds_by_turn(delay: Delay) -> List<Int> {
+  with Device = Simulator(confetti, small_scanner) {
+    with_scan(calibrate(), Settings {}, scan => {
+      var speeds: List<Int> = [0]
+      while not scan.is_done() {
+        scan.advance()
+        if speeds.size % delay == 0 {
+          _ = scan.take_row(_ => {})
+        }
+
+        speeds.push(Device.speed)
+      }
+
+      speeds
+    })
+  }
+}
+
+test "the computer may be away for as long as a step takes, and any longer spoils no row" (
+  delay: Delay,
+  overstays_at: u16?,
+  excess: Size,
+) {
+  speeds = speeds_by_turn(delay)
+  long_turn = overstays_at.map(turn => 1 + turn % (speeds.size - 1))
+  with Device = Simulator(confetti, small_scanner) {
+    var scan = Scan.start(calibrate()), picture: Picture = [], is_late = false
+    for turn in 1..speeds.size {
+      // Only a step of a turning motor can be late. Before each turn, it's away for all it may be.
+      is_urgent = speeds[turn - 1] > 0 and speeds[turn] > 0
+      allowed = if is_urgent { 1s / speeds[turn] } else { 1h }
+      Device.pause(allowed / 3)
+      Device.pause(allowed - allowed / 3)
+      if turn == long_turn {
+        Device.pause(1us + excess * 1us)
+        is_late = is_urgent
+      }
+
+      (steps, captures) = (Device.steps, Device.captures)
+      if is_late {
+        expect scan.advance() fails :late
+        expect Device.steps == steps and Device.captures == captures and Device.speed == 0
+      } else {
+        expect scan.advance() succeeds
+      }
+
+      if turn % delay == 0 { _ = scan.take_row_into(edit picture) }
+    }
+
+    expect scan.is_done() == not is_late and Device.violations == []
+    scan.cancel() catch fault { expect is_late and fault == :late }
+    whole = scan_confetti()
+    expect picture == if is_late { whole[..picture.size] } else { whole[..] }
+  }
+}
