@@ -4,7 +4,6 @@
 - **Should a scan that has slowed down speed up again?** SPEC.md only says that it slows. Nothing may be captured during a change of speed, so speeding up would cost a stop of its own. For now a scan stays slow to its end, and the next one starts at full speed.
 - **Should a dead sensor cell be painted over?** Filling it in from its neighbors would put invented pixels in a photograph. For now calibration fails, and names the cell.
 - **How is a line exposed?** A scan that slows down has to match one that doesn't, so the exposure can't depend on the speed. The driver assumes a lamp that gives each line one short flash, which is always the same.
-- **What should happen if the computer blocks between two calls of `advance`?** The motor then gets no steps, and the driver goes on as if it were still at speed, so a row can be captured while the carriage is unsteady. For now the caller mustn't block, even in `receive`, and the driver can't tell if it did. A device could report a late step, or have a timer of its own that drives the scan.
 - **Should a device be able to wait?** SPEC.md only speaks of a simulated scanner. For now a `Device` can poll, but the compiler refuses one that sleeps or waits for a reply. Allowing that would give each of its operations a time limit, and the driver a new fault to handle.
 - **Should stops count as frequent with a large buffer?** A scan only resumes at half full, so with over 200 rows of buffer it never slows. For a computer that takes 4 ms a row, a whole slide has 6 stops with 8 rows and 45 with 100, and takes as long either way. The limit of 200 could grow with the buffer instead.
 - **Should a calibration be tied to one machine?** One from another scanner of the same model is accepted, and streaks the picture. Refusing it would need a serial number from the device.
@@ -20,6 +19,7 @@
 5. An even patch of film comes out even, however much the sensor's cells differ.
 6. A scan holds only a few lines in memory, however long the slide or slow my computer.
 7. The motor is never asked for more than it can do, and the carriage never hits the end of its rail, so long as the home switch works.
+8. However long my computer pauses between calls, every row that I get is the one that an undisturbed scan gives, and none is captured while the carriage is unsteady.
 
 ## Other rules
 - The carriage stops only when it reaches a line that there's no room for, and sets off again once the buffer is at most half full.
@@ -28,7 +28,8 @@
 - An area is given in the sensor's own cells and lines, and is refused if it's empty or partly off the slide.
 - A reading that's darker than the dark strip comes out as 0, and one that's brighter than the white strip as 65,535. Samples are linear, with no gamma.
 - A cell is saturated if at least half its readings of the white strip are at full scale.
-- A hardware fault ends the scan for good, with the motor at rest. Rows that were finished can still be taken.
+- A step is late if the motor is turning and the computer has been away for longer than that step takes, which is 1/speed. Exactly that long is in time, and pauses with no step between them add up. A late step isn't taken.
+- A hardware fault or a late step ends the scan, calibration or cancel for good, with the motor at rest where it is. Rows that were finished can still be taken, and canceling that scan fails with the same fault.
 - A calibration is refused by a scanner with a different datasheet.
 - A scan or a calibration is refused if the rail has no room for its run-up or its braking at top speed.
 - A carriage is parked when its motor is back at home. Having come backward, the carriage itself stops short by the gear slack.

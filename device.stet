@@ -59,6 +59,9 @@ pub port Device {
 
   // Turns the motor by one step, which ends 1/speed seconds after the one before it. If it fails,
   // the motor has stopped.
+  //
+  // If the motor is turning, and the computer has been away for longer than 1/speed seconds in all
+  // since the latest step, this has to fail with `late` and take no step. The driver has no clock.
   step(direction: Direction, speed: PositiveFigure) fails Fault
 
   // Holds the motor still for a moment, after which it may start in either direction.

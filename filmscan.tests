@@ -425,6 +425,42 @@ test "a pause at speed ends the scan, and a new one can pick up where it left of
   }
 }
 
+test "a computer that's away for just one step's time after every row disturbs nothing" {
+  with Device = Simulator(confetti, narrow_scanner) {
+    var scan = Scan.start(calibrate()), picture: Picture = []
+    while not scan.is_done() {
+      expect scan.advance() succeeds
+      if scan.take_row_into(edit picture) { Device.pause(500us) }
+    }
+
+    expect scan.stops() == 0 and Device.violations == []
+    scan.cancel()
+    expect picture == undisturbed_slide()
+  }
+}
+
+test "a long pause is harmless while the carriage waits for room" {
+  with Device = Simulator(confetti, narrow_scanner) {
+    var scan = Scan.start(calibrate())
+    while scan.stops() == 0 or scan.phase() != :waiting { expect scan.advance() succeeds }
+    Device.pause(10s)
+    picture = scan.take_rows(5670)
+    scan.cancel()
+    expect picture == undisturbed_slide() and Device.violations == []
+  }
+}
+
+test "a pause at speed ends a cancel" {
+  with Device = Simulator(confetti, small_scanner) {
+    var scan = Scan.start(calibrate())
+    _ = scan.take_rows(10)
+    steps = Device.steps
+    Device.pause(20ms)
+    expect scan.cancel() fails :late
+    expect Device.steps == steps and Device.speed == 0 and Device.violations == []
+  }
+}
+
 // The motor's speed before each turn of an undisturbed scan, and after the last.
 fn speeds_by_turn(delay: Delay) -> List<Int> {
   with Device = Simulator(confetti, small_scanner) {

@@ -128,15 +128,15 @@ pub Simulator is Device {
   }
 
   fn step(edit self, direction: Direction, speed: PositiveFigure) fails Fault {
-    if @away > 1s / speed { @stand_still() }
+    if @away > 1s / speed { @stall(:late) }
     @check_motor(direction, speed)
     @steps += 1
-    if @quirks.defect == :jam(@steps - 1) { @jam() }
+    if @quirks.defect == :jam(@steps - 1) { @stall(:jammed) }
 
     moved = @turn_gears(direction)
     if not (-rail_behind_home <= @position + moved <= @sheet.motor.travel) {
       @note(:hit_end_of_rail)
-      @jam()
+      @stall(:jammed)
     }
 
     @position += moved
@@ -203,9 +203,9 @@ fn Simulator.turn_gears(edit self, direction: Direction) -> Int {
   0
 }
 
-fn Simulator.jam(edit self) fails Fault {
+fn Simulator.stall(edit self, fault: Fault) fails Fault {
   @stand_still()
-  fail Fault.jammed
+  fail fault
 }
 
 fn Simulator.stand_still(edit self) {

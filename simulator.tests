@@ -72,3 +72,17 @@ test "a capture is noted if the carriage is still shaking from a change of speed
   scanner.capture()
   expect scanner.violations == [:captured_while_unsteady]
 }
+
+test "a step is late by its own speed, and the time away counts toward it" {
+  var scanner = Simulator(confetti, small_scanner)
+  scanner.pause(1s)
+  scanner.step(:forward, 200)
+  scanner.pause(2500us)
+  scanner.step(:forward, 400)
+  expect scanner.elapsed == 1s + 5ms + 2500us
+
+  scanner.pause(2501us)
+  expect scanner.step(:forward, 400) fails :late
+  expect scanner.steps == 2 and scanner.position == 2 and scanner.speed == 0
+  expect scanner.step(:forward, 200) succeeds
+}

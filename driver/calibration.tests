@@ -1,3 +1,4 @@
+import ../device { Direction }
 import ../fixtures { confetti, small_scanner }
 import ../simulator { Quirks, Simulator }
 
@@ -106,4 +107,25 @@ test "a cell that only touches full scale now and then is usable" {
   expect measure_clipped(1, 65_375) == 65_385
   expect measure_clipped(7, 65_375) == 65_445
   expect measure_clipped(7, 65_534) == 65_534
+}
+
+// Says that one step is late, since a test has no way to pause in the middle of a calibration.
+type LateStep { in_steps: Int }
+
+LateStep is Device {
+  forward datasheet, is_behind_home, rest, capture, read_out
+
+  fn step(edit self, direction: Direction, speed: PositiveFigure) fails Fault {
+    @in_steps -= 1
+    if @in_steps == 0 { fail Fault.late }
+    Device.step(direction, speed)
+  }
+}
+
+test "a late step ends a calibration, in homing, over a strip or on the way back" {
+  in_steps = each(5, 60, 120)
+  with Device = Simulator(confetti, small_scanner) {
+    with Device = (LateStep { in_steps }) { expect calibrate() fails Fault.late }
+    expect Device.steps == in_steps - 1
+  }
 }
