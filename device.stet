@@ -37,7 +37,7 @@ pub data Datasheet {
   film_lines: PositiveFigure,
 }
 
-pub type Fault = jammed | late | sensor_failed | home_not_found | rail_too_short
+pub type Fault = jammed | late | sensor_failed | home_not_found | rail_too_short | busy
 
 pub Fault is Shown {
   fn text(self) -> Text {
@@ -47,6 +47,7 @@ pub Fault is Shown {
       :sensor_failed => "the sensor didn't capture a line"
       :home_not_found => "the carriage couldn't find its home switch"
       :rail_too_short => "the rail has no room for the carriage to speed up or slow down"
+      :busy => "the scanner is in use by another scan or calibration"
     }
   }
 }

@@ -6,9 +6,10 @@ import ./simulator { Defect, Quirks, Simulator, slide_scanner }
 // Each row's three lines.
 type Picture = List<List<List<u16>>>
 
-fn Scan.take_row_into(edit self, edit picture: Picture) -> Bool {
+// `top` is the index of the picture's first row.
+fn Scan.take_row_into(edit self, edit picture: Picture, top: Int = 0) -> Bool {
   @take_row(row => {
-    expect row.index == picture.size
+    expect row.index == top + picture.size
     picture.push([copy row.red, copy row.green, copy row.blue])
   })
 }
@@ -395,10 +396,11 @@ fn undisturbed_slide() -> Picture { scan_confetti(sheet: narrow_scanner) }
 
 // Takes each row as soon as it's ready, until it has `count` of them. None of that may fail.
 fn Scan.take_rows(edit self, count: Int) -> Picture {
+  top = @rows_taken()
   var picture: Picture = []
   while picture.size < count {
     expect @advance() succeeds
-    _ = @take_row_into(edit picture)
+    _ = @take_row_into(edit picture, top)
   }
 
   picture
@@ -515,5 +517,26 @@ test "the computer may be away for as long as a step takes, and any longer spoil
     scan.cancel() catch fault { expect is_late and fault == :late }
     whole = scan_confetti()
     expect picture == if is_late { whole[..picture.size] } else { whole[..] }
+  }
+}
+
+test "a scan has the device to itself until it's canceled, even once it's done" {
+  whole = undisturbed_slide()
+  with Device = Simulator(confetti, narrow_scanner) {
+    calibration = calibrate()
+    var scan = Scan.start(calibration)
+    expect scan.take_rows(100) == whole[..100]
+
+    before = (Device.steps, Device.captures, Device.speed)
+    expect calibrate() fails Fault.busy
+    expect scan_with(calibration) fails Fault.busy
+    expect (Device.steps, Device.captures, Device.speed) == before
+
+    expect scan.take_rows(5570) == whole[100..]
+    while not scan.is_done() { expect scan.advance() succeeds }
+    expect Device.violations == []
+    expect calibrate() fails Fault.busy
+    scan.cancel()
+    expect calibrate() succeeds
   }
 }
