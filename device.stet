@@ -55,6 +55,11 @@ pub Fault is Shown {
 pub port Device {
   datasheet() readonly -> Datasheet
 
+  // Marks the device as in use, or returns false and changes nothing if it already is. Neither this
+  // nor `release` touches the motor or the sensor.
+  reserve() -> Bool
+  release()
+
   // Whether the home switch is pressed. Home is the first step forward at which it isn't.
   is_behind_home() readonly -> Bool
 

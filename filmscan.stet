@@ -8,6 +8,7 @@ import ./driver/aligner { Aligner }
 import ./driver/calibration
 import ./driver/carriage { Carriage }
 import ./driver/ramp
+import ./driver/reservation { holds_device }
 import ./driver/settings { Plan, covers }
 import ./driver/stagger
 import ./driver/sweep { Sweep, was_captured_at }
@@ -71,8 +72,15 @@ spec fn steps_between_colors(sheet: Datasheet) -> Int { sheet.row_gap * sheet.st
 // the scan with `cancel`, so `with_scan` is simpler unless the scan has to be stored.
 pub fn Scan.start(calibration: Calibration, settings: Settings = Settings {}) -> Scan
     fails BadSettings | Fault uses Device {
-  claim never uses Device except [Device.datasheet, Carriage.home]
+  claim never uses Device except [Device.datasheet, Device.reserve, Device.release, Carriage.home]
   claim if succeeds { identical(result.aligner.calibration, calibration) }
+
+  // It keeps the device for the scan, or frees it if it fails. If it's refused, it does nothing.
+  claim before Carriage.home(_) { holds_device() }
+  claim if succeeds { holds_device() }
+  claim Device.reserve.calls.size == 1
+  claim Device.release.calls.size == Int(fails and Device.reserve returned true)
+  claim if Device.reserve returned false { fails Fault.busy }
 
   // The picture starts at the corner of the area that was asked for, and just covers it.
   claim if succeeds {
@@ -128,6 +136,9 @@ pub fn Scan.advance(edit self) fails Fault uses Device {
   claim never uses Device.capture except [Sweep.advance]
   claim never uses Device.step except [Carriage.step]
   claim never uses Device.rest except [Carriage.rest]
+
+  // The scan keeps the device, even once it's done or has failed.
+  claim never uses Device.release
 
   // There's no second step, except to brake after the sensor has failed.
   claim before Device.step(_, _) { Device.step never called or Device.capture failed _ }
@@ -205,6 +216,11 @@ pub fn Scan.cancel(take self) fails Fault uses Device {
   claim if succeeds {
     any Sweep.cancel(canceled) returned _ { is_home(canceled.carriage) }
   }
+
+  // It frees the device however it ends, but not until it has finished with the motor.
+  claim Device.release.calls.size == 1
+  claim before Device.step(_, _) { Device.release never called }
+  claim before Device.rest { Device.release never called }
 
   @sweep.cancel() catch fault {
     Scan { .. } = take self

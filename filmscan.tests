@@ -540,3 +540,39 @@ test "a scan has the device to itself until it's canceled, even once it's done" 
     expect calibrate() succeeds
   }
 }
+
+type Intruder = calibration | scan | scan_at_bad_dpi
+
+fn intrude(intruder: Intruder, calibration: Calibration) {
+  match intruder {
+    :calibration => { _ = calibrate() }
+    :scan => Scan.start(calibration).cancel()
+    :scan_at_bad_dpi => Scan.start(calibration, Settings { dpi: 700 }).cancel()
+  }
+}
+
+test "others may try the device before every turn of a scan, and it makes no difference" (
+  intruders: List<Intruder>,
+  delay: Delay,
+) {
+  with Device = Simulator(confetti, small_scanner) {
+    calibration = calibrate()
+    picture = with_scan(calibration, Settings {}, scan => {
+      var rows: Picture = [], turn = 0
+      while not scan.is_done() {
+        before = (Device.steps, Device.captures, Device.speed, Device.elapsed)
+        intruder = if intruders.is_empty() { :scan } else { intruders[turn % intruders.size] }
+        expect intrude(intruder, calibration) fails Fault.busy
+        expect (Device.steps, Device.captures, Device.speed, Device.elapsed) == before
+
+        scan.advance()
+        turn += 1
+        if turn % delay == 0 { _ = scan.take_row_into(edit rows) }
+      }
+
+      rows
+    })
+
+    expect picture == scan_confetti() and Device.violations == []
+  }
+}

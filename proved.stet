@@ -8,6 +8,8 @@ type IdleScanner { sheet: Datasheet }
 
 IdleScanner is Device {
   fn datasheet(self) -> Datasheet { @sheet }
+  fn reserve(self) -> Bool { true }
+  fn release(self) {}
   fn is_behind_home(self) -> Bool { false }
   fn step(self, _direction: Direction, _speed: PositiveFigure) {}
   fn rest(self) {}

@@ -76,6 +76,7 @@ pub type Simulator {
   steady_steps: Int = -1,  // Forward steps since the one that changed its speed, or -1 if none.
   away: Duration = 0s,  // How long the turning motor has been kept waiting since its latest step.
   latched_at: Int? = none,
+  is_reserved: Bool = false,
   pub readonly position: Int,  // Where the carriage really is, in steps from home.
   pub readonly speed: Figure = 0,
   pub readonly elapsed: Duration = 0s,
@@ -122,6 +123,8 @@ pub fn Simulator.pause(edit self, time: Duration) {
 
 pub Simulator is Device {
   fn datasheet(self) -> Datasheet { @sheet }
+  fn reserve(edit self) -> Bool { not replace(edit @is_reserved, true) }
+  fn release(edit self) { @is_reserved = false }
 
   fn is_behind_home(self) -> Bool {
     if @quirks.defect is some(:stuck_home_switch(is_pressed)) { is_pressed } else { @position < 0 }

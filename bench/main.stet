@@ -8,6 +8,8 @@ type InstantScanner { position: Int = 0 }
 
 InstantScanner is Device {
   fn datasheet(self) -> Datasheet { slide_scanner }
+  fn reserve(self) -> Bool { true }
+  fn release(self) {}
   fn is_behind_home(self) -> Bool { @position < 0 }
   fn rest(self) {}
   fn capture(self) {}

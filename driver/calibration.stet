@@ -2,6 +2,7 @@
 
 import ../device { Color, Datasheet, Device, Fault, PositiveFigure }
 import ./carriage { Carriage }
+import ./reservation { holds_device }
 import ./stagger
 import ./sweep { Sweep, was_captured_at }
 
@@ -46,6 +47,15 @@ pub fn calibrate() -> Calibration fails Fault | BadCell {
       and result.is_from_strip(result.sheet.dark_strip_at, is_white: false)
       and result.is_from_strip(result.sheet.white_strip_at, is_white: true)
   }
+
+  // It has the device to itself, and frees it however it ends. If it's refused, it does nothing.
+  claim before Device.step(_, _) { holds_device() }
+  claim before Device.rest { holds_device() }
+  claim before Device.capture { holds_device() }
+  claim before Device.read_out(_, _) { holds_device() }
+  claim Device.reserve.calls.size == 1
+  claim Device.release.calls.size == Int(Device.reserve returned true)
+  claim if Device.reserve returned false { fails Fault.busy }
 
   // It only blames a cell that the strips showed to have that defect.
   claim if fails BadCell.saturated(color, x) {
