@@ -8,7 +8,7 @@ import ./driver/aligner { Aligner }
 import ./driver/calibration
 import ./driver/carriage { Carriage }
 import ./driver/ramp
-import ./driver/reservation { holds_device }
+import ./driver/reservation { Reservation, holds_device }
 import ./driver/settings { Plan, covers }
 import ./driver/stagger
 import ./driver/sweep { Sweep, was_captured_at }
@@ -33,7 +33,7 @@ pub fn resolutions(sheet: Datasheet) -> List<Int> { settings.resolutions(sheet) 
 pub fn with_scan<T: Owned, E>(
   calibration: Calibration,
   settings: Settings,
-  work: fn(edit Scan) -> T fails E,
+  work: fn(edit Scan) -> T fails E | Fault,
 ) -> T fails BadSettings | Fault | E uses Device {
   var scan = Scan.start(calibration, settings)
   outcome = work(edit scan) catch problem {
@@ -45,8 +45,8 @@ pub fn with_scan<T: Owned, E>(
   outcome
 }
 
-// A scan in progress. It counts the motor's steps, so nothing else may use the device until it
-// ends. It can't be dropped, since that could abandon the motor at full speed.
+// A scan in progress. It counts the motor's steps, so it has the device to itself until it's
+// canceled. It can't be dropped, since that could abandon the motor at full speed.
 pub unique type Scan { sweep: Sweep, aligner: Aligner } must finish
   claim @aligner.captures == @sweep.captured
   claim @sweep.lines == @aligner.rows + 2 * @aligner.gap
@@ -79,7 +79,10 @@ pub fn Scan.start(calibration: Calibration, settings: Settings = Settings {}) ->
   claim before Carriage.home(_) { holds_device() }
   claim if succeeds { holds_device() }
   claim Device.reserve.calls.size == 1
-  claim Device.release.calls.size == Int(fails and Device.reserve returned true)
+  claim if fails {
+    Device.release.calls.size == Int(Device.reserve returned true)
+  }
+
   claim if Device.reserve returned false { fails Fault.busy }
 
   // The picture starts at the corner of the area that was asked for, and just covers it.
@@ -110,12 +113,13 @@ pub fn Scan.start(calibration: Calibration, settings: Settings = Settings {}) ->
     not (Device.datasheet returned calibration.sheet and settings.suit(calibration.sheet))
   }
 
+  reservation = Reservation()
   sheet = Device.datasheet()
   if sheet != calibration.sheet { fail BadSettings.other_scanner }
   plan = Plan(settings, sheet)
   stride = plan.columns.stride
   gap = sheet.row_gap / stride
-  Scan {
+  scan = Scan {
     sweep: Sweep.start(
       sheet.motor,
       first_at: sheet.film_at + plan.top * sheet.steps_per_line,
@@ -124,6 +128,9 @@ pub fn Scan.start(calibration: Calibration, settings: Settings = Settings {}) ->
     ),
     aligner: Aligner(calibration, plan.columns, plan.rows, gap, plan.buffer_rows),
   }
+
+  reservation.keep()
+  scan
 }
 
 // Takes at most one step of the motor, and captures a line if one is due. A moving carriage can't
@@ -209,6 +216,7 @@ pub fn Scan.take_row<E>(edit self, receive: fn(Row) fails E) -> Bool fails E use
 fn hand_over<E>(row: Row, receive: fn(Row) fails E) fails E { receive(row) }
 
 // Gives up whatever is left of the scan, and returns once the carriage has braked and gone home.
+// The device is then free, even if this fails.
 pub fn Scan.cancel(take self) fails Fault uses Device {
   claim never uses Device.capture
   claim never uses Device.step except [Carriage.step]
@@ -224,10 +232,12 @@ pub fn Scan.cancel(take self) fails Fault uses Device {
 
   @sweep.cancel() catch fault {
     Scan { .. } = take self
+    Device.release()
     fail fault
   }
 
   Scan { .. } = take self
+  Device.release()
 }
 
 spec fn is_home(carriage: Carriage) -> Bool { carriage.position == 0 and carriage.level == 0 }

@@ -1,5 +1,6 @@
 import sim
-import ./device { Color, Motor }
+import tasks
+import ./device { Color, Direction, Motor, PositiveFigure }
 import ./fixtures { confetti, small_scanner }
 import ./simulator { Defect, Quirks, Simulator, slide_scanner }
 
@@ -574,5 +575,100 @@ test "others may try the device before every turn of a scan, and it makes no dif
     })
 
     expect picture == scan_confetti() and Device.violations == []
+  }
+}
+
+test "a start, a calibration or a cancel that fails leaves the device free" {
+  calibration = with Device = Simulator(confetti, narrow_scanner) { calibrate() }
+  defect = each(none, Defect.jam(50), Defect.jam(1000))
+  with Device = Simulator(confetti, narrow_scanner, Quirks { defect }) {
+    if defect is none {
+      expect intrude(:scan_at_bad_dpi, calibration) fails BadSettings.unsupported_dpi(700)
+    } else if defect == :jam(50) {
+      expect calibrate() fails Fault.jammed
+    } else {
+      var scan = Scan.start(calibration)
+      expect scan.finish() fails :jammed
+      expect intrude(:calibration, calibration) fails Fault.busy
+      expect scan.cancel() fails :jammed
+    }
+
+    expect scan_with(calibration) == undisturbed_slide() and Device.violations == []
+  }
+}
+
+// Lets several tasks use one simulator.
+shared type SharedScanner { scanner: Simulator }
+
+SharedScanner is Device {
+  fn datasheet(self) -> Datasheet { small_scanner }
+  fn is_behind_home(self) -> Bool { @scanner.position < 0 }
+
+  fn reserve(edit self) -> Bool {
+    with Device = edit @scanner { Device.reserve() }
+  }
+
+  fn release(edit self) {
+    with Device = edit @scanner { Device.release() }
+  }
+
+  fn rest(edit self) {
+    with Device = edit @scanner { Device.rest() }
+  }
+
+  fn capture(edit self) fails Fault {
+    with Device = edit @scanner { Device.capture() }
+  }
+
+  fn step(edit self, direction: Direction, speed: PositiveFigure) fails Fault {
+    with Device = edit @scanner { Device.step(direction, speed) }
+  }
+
+  fn read_out(edit self, color: Color, edit readings: [u16]) {
+    with Device = edit @scanner { Device.read_out(color, edit readings) }
+  }
+}
+
+// Waits its turn to scan two rows, and lets the other tasks run after each.
+fn scan_when_free(calibration: Calibration, top: Int) -> Picture {
+  settings = Settings { area: Area { left: 0, top, width: 6, height: 2 } }
+  loop {
+    _ = tasks.sleep(1ms)
+    return with_scan(calibration, settings, scan => {
+      var picture: Picture = []
+      while not scan.is_done() {
+        scan.advance()
+        if scan.take_row_into(edit picture) { _ = tasks.sleep(1ms) }
+      }
+
+      picture
+    }) catch Fault.busy {
+      continue
+    }
+  }
+}
+
+test "tasks that share a scanner each get their own rows" {
+  whole = scan_confetti()
+  with Device = (SharedScanner { scanner: Simulator(confetti, small_scanner) }) {
+    calibration = calibrate()
+    parts = simulate(only: [], () => tasks.map_index(3, i => scan_when_free(calibration, 2 * i)))
+    expect parts.flat_map(part => part) == whole[..6] and Device.scanner.violations == []
+  }
+}
+
+type BrokenReadout {}
+
+BrokenReadout is Device {
+  forward datasheet, reserve, release, is_behind_home, step, rest, capture
+
+  fn read_out(self, _color: Color, edit _readings: [u16]) { panic("a bug in the device") }
+}
+
+test "even a calibration that panics leaves the device free" {
+  sim.allow_panics(1)
+  with Device = (SharedScanner { scanner: Simulator(confetti, small_scanner) }) {
+    with Device = (BrokenReadout {}) { expect tasks.isolated(() => calibrate()) fails _ }
+    expect calibrate() succeeds
   }
 }

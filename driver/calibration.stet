@@ -2,7 +2,7 @@
 
 import ../device { Color, Datasheet, Device, Fault, PositiveFigure }
 import ./carriage { Carriage }
-import ./reservation { holds_device }
+import ./reservation { Reservation, holds_device }
 import ./stagger
 import ./sweep { Sweep, was_captured_at }
 
@@ -49,10 +49,8 @@ pub fn calibrate() -> Calibration fails Fault | BadCell {
   }
 
   // It has the device to itself, and frees it however it ends. If it's refused, it does nothing.
-  claim before Device.step(_, _) { holds_device() }
-  claim before Device.rest { holds_device() }
-  claim before Device.capture { holds_device() }
-  claim before Device.read_out(_, _) { holds_device() }
+  claim never uses Device except [Device.datasheet, Device.reserve, Device.release, average_strip]
+  claim before average_strip(_, _) { holds_device() }
   claim Device.reserve.calls.size == 1
   claim Device.release.calls.size == Int(Device.reserve returned true)
   claim if Device.reserve returned false { fails Fault.busy }
@@ -80,6 +78,7 @@ pub fn calibrate() -> Calibration fails Fault | BadCell {
     }
   }
 
+  _reservation = Reservation()
   sheet = Device.datasheet()
   darks = average_strip(sheet, sheet.dark_strip_at)
   whites = average_strip(sheet, sheet.white_strip_at)
@@ -131,6 +130,7 @@ pub fn Calibration.cells(self, color: Color) -> [CellLevels] { @levels[Int(color
 // Returns each cell's level over a strip, for each color.
 fn average_strip(sheet: Datasheet, strip_at: Int) -> List<List<u16>> fails Fault {
   claim if succeeds { has_every_cell(result, sheet) }
+  claim never uses Device.release
   claim before Sweep.start(motor, _, _, _) { motor == sheet.motor }
 
   // It ends parked, since the next homing would stop a moving carriage dead.

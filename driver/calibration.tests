@@ -129,3 +129,9 @@ test "a late step ends a calibration, in homing, over a strip or on the way back
     expect Device.steps == in_steps - 1
   }
 }
+
+test "a calibration that's refused for a bad cell leaves the device free" {
+  with Device = Simulator(confetti, small_scanner, Quirks { defect: :dead_cell(:green, 4) }) {
+    for _ in 0..2 { expect calibrate() fails BadCell.dead(:green, 4) }
+  }
+}
