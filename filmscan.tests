@@ -672,3 +672,31 @@ test "even a calibration that panics leaves the device free" {
     expect calibrate() succeeds
   }
 }
+
+test "a calibration is only accepted by the machine that it was measured on" {
+  calibration = with Device = Simulator(confetti, narrow_scanner) { calibrate() }
+  with Device = Simulator(confetti, narrow_scanner, Quirks { seed: 2 }) {
+    expect scan_with(calibration) fails BadSettings.other_scanner
+    expect Device.steps == 0
+  }
+
+  quirks = each(Quirks { seed: 1 }, Quirks { seed: 1, slack: 10, starts_at: 5000 })
+  with Device = Simulator(confetti, narrow_scanner, quirks) {
+    expect scan_with(calibration) == undisturbed_slide()
+  }
+}
+
+test "a scan that was started on one machine can't be carried on or canceled on another" {
+  sim.allow_panics(1)
+  cancels = each(true, false)
+  other = Simulator(confetti, small_scanner, Quirks { seed: 2 })
+  with Device = (SharedScanner { scanner: other }) {
+    expect tasks.isolated(() => {
+      var scan = with Device = Simulator(confetti, small_scanner) { Scan.start(calibrate()) }
+      if not cancels { _ = scan.take_rows(1) }
+      scan.cancel()
+    }) fails _
+
+    expect Device.scanner.steps == 0 and Device.release never called
+  }
+}
