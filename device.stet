@@ -55,6 +55,9 @@ pub Fault is Shown {
 pub port Device {
   datasheet() readonly -> Datasheet
 
+  // Tells this machine from every other, including those that have the same datasheet.
+  serial_number() readonly -> Int
+
   // Marks the device as in use, or returns false and changes nothing if it already is. Neither this
   // nor `release` touches the motor or the sensor.
   reserve() -> Bool

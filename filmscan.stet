@@ -68,11 +68,22 @@ pub unique type Scan { sweep: Sweep, aligner: Aligner } must finish
 
 spec fn steps_between_colors(sheet: Datasheet) -> Int { sheet.row_gap * sheet.steps_per_line }
 
+// Whether the device has said that it's the machine that this calibration was measured on.
+spec fn is_machine_of(calibration: Calibration) -> Bool {
+  Device.serial_number returned calibration.serial_number
+}
+
 // Homes the carriage, and sets aside all the memory that the scan will use. The caller has to end
 // the scan with `cancel`, so `with_scan` is simpler unless the scan has to be stored.
 pub fn Scan.start(calibration: Calibration, settings: Settings = Settings {}) -> Scan
     fails BadSettings | Fault uses Device {
-  claim never uses Device except [Device.datasheet, Device.reserve, Device.release, Carriage.home]
+  claim never uses Device except [
+    Device.datasheet,
+    Device.serial_number,
+    Device.reserve,
+    Device.release,
+    Carriage.home,
+  ]
   claim if succeeds { identical(result.aligner.calibration, calibration) }
 
   // It keeps the device for the scan, or frees it if it fails. If it's refused, it does nothing.
@@ -102,6 +113,10 @@ pub fn Scan.start(calibration: Calibration, settings: Settings = Settings {}) ->
     result.rows_taken() == 0
       and result.aligner.capacity == min(settings.buffer_rows, result.height())
   }
+
+  // No other machine moves for this calibration, or starts a scan with it.
+  claim before Carriage.home(_) { is_machine_of(calibration) }
+  claim if succeeds { is_machine_of(calibration) }
 
   // It goes by the scanner's own datasheet, and refuses no settings that suit it.
   claim if succeeds {
@@ -146,6 +161,10 @@ pub fn Scan.advance(edit self) fails Fault uses Device {
 
   // The scan keeps the device, even once it's done or has failed.
   claim never uses Device.release
+
+  // Only the machine that was calibrated is moved, or has its readings evened out.
+  claim before Sweep.advance(_, _) { is_machine_of((old @aligner).calibration) }
+  claim before Device.read_out(_, _) { is_machine_of((old @aligner).calibration) }
 
   // There's no second step, except to brake after the sensor has failed.
   claim before Device.step(_, _) { Device.step never called or Device.capture failed _ }
@@ -224,6 +243,10 @@ pub fn Scan.cancel(take self) fails Fault uses Device {
   claim if succeeds {
     any Sweep.cancel(canceled) returned _ { is_home(canceled.carriage) }
   }
+
+  // It neither moves nor frees another machine.
+  claim before Sweep.cancel(_) { is_machine_of((old @aligner).calibration) }
+  claim before Device.release { is_machine_of((old @aligner).calibration) }
 
   // It frees the device however it ends, but not until it has finished with the motor.
   claim Device.release.calls.size == 1

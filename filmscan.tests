@@ -598,10 +598,11 @@ test "a start, a calibration or a cancel that fails leaves the device free" {
 }
 
 // Lets several tasks use one simulator.
-shared type SharedScanner { scanner: Simulator }
+shared type SharedScanner { scanner: Simulator, serial_number: Int = 1 }
 
 SharedScanner is Device {
   fn datasheet(self) -> Datasheet { small_scanner }
+  fn serial_number(self) -> Int { @serial_number }
   fn is_behind_home(self) -> Bool { @scanner.position < 0 }
 
   fn reserve(edit self) -> Bool {
@@ -660,7 +661,7 @@ test "tasks that share a scanner each get their own rows" {
 type BrokenReadout {}
 
 BrokenReadout is Device {
-  forward datasheet, reserve, release, is_behind_home, step, rest, capture
+  forward datasheet, serial_number, reserve, release, is_behind_home, step, rest, capture
 
   fn read_out(self, _color: Color, edit _readings: [u16]) { panic("a bug in the device") }
 }
@@ -690,7 +691,7 @@ test "a scan that was started on one machine can't be carried on or canceled on 
   sim.allow_panics(1)
   cancels = each(true, false)
   other = Simulator(confetti, small_scanner, Quirks { seed: 2 })
-  with Device = (SharedScanner { scanner: other }) {
+  with Device = (SharedScanner { scanner: other, serial_number: 2 }) {
     expect tasks.isolated(() => {
       var scan = with Device = Simulator(confetti, small_scanner) { Scan.start(calibrate()) }
       if not cancels { _ = scan.take_rows(1) }

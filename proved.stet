@@ -8,6 +8,7 @@ type IdleScanner { sheet: Datasheet }
 
 IdleScanner is Device {
   fn datasheet(self) -> Datasheet { @sheet }
+  fn serial_number(self) -> Int { 1 }
   fn reserve(self) -> Bool { true }
   fn release(self) {}
   fn is_behind_home(self) -> Bool { false }

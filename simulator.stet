@@ -30,7 +30,7 @@ pub const slide_scanner: Datasheet = Datasheet {
 
 // How one machine differs from another that has the same datasheet.
 pub data Quirks {
-  seed: Int = 1,          // Chooses each cell's dark level and sensitivity, and the noise.
+  seed: Int = 1,          // The serial number, which chooses each cell's levels and the noise.
   noise: u8 = 0,          // The most that a reading is off by, either way.
   slack: Figure? = none,  // The gears' real slack, if it isn't the datasheet's.
   starts_at: Figure = 0,  // Where the carriage was left.
@@ -123,6 +123,7 @@ pub fn Simulator.pause(edit self, time: Duration) {
 
 pub Simulator is Device {
   fn datasheet(self) -> Datasheet { @sheet }
+  fn serial_number(self) -> Int { @quirks.seed }
   fn reserve(edit self) -> Bool { not replace(edit @is_reserved, true) }
   fn release(edit self) { @is_reserved = false }
 

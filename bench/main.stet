@@ -8,6 +8,7 @@ type InstantScanner { position: Int = 0 }
 
 InstantScanner is Device {
   fn datasheet(self) -> Datasheet { slide_scanner }
+  fn serial_number(self) -> Int { 1 }
   fn reserve(self) -> Bool { true }
   fn release(self) {}
   fn is_behind_home(self) -> Bool { @position < 0 }

@@ -9,7 +9,11 @@ import ./sweep { Sweep, was_captured_at }
 pub data CellLevels { dark: u16, white: u16 } where dark < white
 
 // It can serve any number of scans on the scanner that it was measured on.
-pub type Calibration { pub readonly sheet: Datasheet, levels: List<List<CellLevels>> }
+pub type Calibration {
+  pub readonly sheet: Datasheet,
+  pub readonly serial_number: Int,
+  levels: List<List<CellLevels>>,
+}
   claim has_every_cell(@levels, @sheet)
   claim every row in @levels {
     every cell in row { is_usable(cell.dark, cell.white, @sheet) }
@@ -44,12 +48,19 @@ pub fn calibrate() -> Calibration fails Fault | BadCell {
   claim never uses Device.read_out except [average_strip]
   claim if succeeds {
     Device.datasheet returned result.sheet
+      and Device.serial_number returned result.serial_number
       and result.is_from_strip(result.sheet.dark_strip_at, is_white: false)
       and result.is_from_strip(result.sheet.white_strip_at, is_white: true)
   }
 
   // It has the device to itself, and frees it however it ends. If it's refused, it does nothing.
-  claim never uses Device except [Device.datasheet, Device.reserve, Device.release, average_strip]
+  claim never uses Device except [
+    Device.datasheet,
+    Device.serial_number,
+    Device.reserve,
+    Device.release,
+    average_strip,
+  ]
   claim before average_strip(_, _) { holds_device() }
   claim Device.reserve.calls.size == 1
   claim Device.release.calls.size == Int(Device.reserve returned true)
@@ -82,7 +93,7 @@ pub fn calibrate() -> Calibration fails Fault | BadCell {
   sheet = Device.datasheet()
   darks = average_strip(sheet, sheet.dark_strip_at)
   whites = average_strip(sheet, sheet.white_strip_at)
-  Calibration.of_strips(sheet, darks, whites)
+  Calibration.of_strips(sheet, Device.serial_number(), darks, whites)
 }
 
 // Whether every cell's dark or white level is its mean over the strip that's at `strip_at`.
@@ -95,11 +106,15 @@ spec fn Calibration.is_from_strip(self, strip_at: Int, is_white: Bool) -> Bool {
 }
 
 // Pairs each cell's two levels. Each strip has a row of readings for each color.
-fn Calibration.of_strips(sheet: Datasheet, darks: [List<u16>], whites: [List<u16>]) -> Calibration
-    fails BadCell {
+fn Calibration.of_strips(
+  sheet: Datasheet,
+  serial_number: Int,
+  darks: [List<u16>],
+  whites: [List<u16>],
+) -> Calibration fails BadCell {
   proved require has_every_cell(darks, sheet), has_every_cell(whites, sheet)
   claim if succeeds {
-    result.sheet == sheet and every row in 0..3 {
+    result.sheet == sheet and result.serial_number == serial_number and every row in 0..3 {
       every x in 0..sheet.cells {
         result.levels[row][x].dark == darks[row][x]
           and result.levels[row][x].white == whites[row][x]
@@ -121,7 +136,7 @@ fn Calibration.of_strips(sheet: Datasheet, darks: [List<u16>], whites: [List<u16
     CellLevels { dark, white }
   }))
 
-  Calibration { sheet, levels }
+  Calibration { sheet, serial_number, levels }
 }
 
 // What was measured for each cell in one color's row.

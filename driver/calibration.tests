@@ -52,7 +52,7 @@ test "a cell that can't be evened out is named" {
 type EvenSensor { dark: u16, white: u16 }
 
 EvenSensor is Device {
-  forward datasheet, reserve, release, is_behind_home, step, rest, capture
+  forward datasheet, serial_number, reserve, release, is_behind_home, step, rest, capture
 
   fn read_out(self, color: Color, edit readings: [u16]) {
     Device.read_out(color, edit readings)
@@ -83,7 +83,7 @@ test "a cell is saturated only at full scale" {
 type UnevenStrip { whites: List<u16> }
 
 UnevenStrip is Device {
-  forward datasheet, reserve, release, is_behind_home, step, rest, capture
+  forward datasheet, serial_number, reserve, release, is_behind_home, step, rest, capture
 
   fn read_out(edit self, color: Color, edit readings: [u16]) {
     Device.read_out(color, edit readings)
@@ -113,7 +113,7 @@ test "a cell that only touches full scale now and then is usable" {
 type LateStep { in_steps: Int }
 
 LateStep is Device {
-  forward datasheet, reserve, release, is_behind_home, rest, capture, read_out
+  forward datasheet, serial_number, reserve, release, is_behind_home, rest, capture, read_out
 
   fn step(edit self, direction: Direction, speed: PositiveFigure) fails Fault {
     @in_steps -= 1
