@@ -6,7 +6,6 @@
 - **How is a line exposed?** A scan that slows down has to match one that doesn't, so the exposure can't depend on the speed. The driver assumes a lamp that gives each line one short flash, which is always the same.
 - **Should a device be able to wait?** SPEC.md only speaks of a simulated scanner. For now a `Device` can poll, but the compiler refuses one that sleeps or waits for a reply. Allowing that would give each of its operations a time limit, and the driver a new fault to handle.
 - **Should stops count as frequent with a large buffer?** A scan only resumes at half full, so with over 200 rows of buffer it never slows. For a computer that takes 4 ms a row, a whole slide has 6 stops with 8 rows and 45 with 100, and takes as long either way. The limit of 200 could grow with the buffer instead.
-- **Should a calibration be tied to one machine?** One from another scanner of the same model is accepted, and streaks the picture. Refusing it would need a serial number from the device.
 - **May homing touch the end of the rail if the home switch is stuck?** For now it creeps at the start speed until the carriage jams or it has covered the rail's length, and then fails. If the datasheet said how far the rail goes behind home, a switch that's stuck pressed could be caught within a few steps.
 - **Should a cell that reads 0 on the dark strip be refused?** It may be clipping, and would then lose shadow detail. For now it's accepted, since a good sensor may read exactly 0 there.
 
@@ -20,6 +19,7 @@
 7. The motor is never asked for more than it can do, and the carriage never hits the end of its rail, so long as the home switch works.
 8. However long my computer pauses between calls, every row that I get is the one that an undisturbed scan gives, and none is captured while the carriage is unsteady.
 9. From its start until it's canceled, done or not, a scan has the device to itself. A calibration or scan that's refused does nothing to the scan in progress.
+10. No picture is evened out by another machine's calibration.
 
 ## Other rules
 - The carriage stops only when it reaches a line that there's no room for, and sets off again once the buffer is at most half full.
@@ -31,6 +31,6 @@
 - A step is late if the motor is turning and the computer has been away for longer than that step takes, which is 1/speed. Exactly that long is in time, and pauses with no step between them add up. A late step isn't taken.
 - A hardware fault or a late step ends the scan, calibration or cancel for good, with the motor at rest where it is. Rows that were finished can still be taken, and canceling that scan fails with the same fault.
 - A device that's in use answers `busy` before the settings or the calibration are looked at. It's free again after any cancel, start that fails, or calibration, however it ended.
-- A calibration is refused by a scanner with a different datasheet.
+- A calibration is refused, before anything moves, by a scanner with a different serial number or datasheet. Simulators have the same serial number just when they have the same seed.
 - A scan or a calibration is refused if the rail has no room for its run-up or its braking at top speed.
 - A carriage is parked when its motor is back at home. Having come backward, the carriage itself stops short by the gear slack.

@@ -47,7 +47,8 @@ pub fn with_scan<T: Owned, E>(
 
 // A scan in progress. It counts the motor's steps, so it has the device to itself until it's
 // canceled. It can't be dropped, since that could abandon the motor at full speed.
-pub unique type Scan { sweep: Sweep, aligner: Aligner } must finish
+pub unique type Scan { serial_number: Int, sweep: Sweep, aligner: Aligner } must finish
+  claim @serial_number == @aligner.calibration.serial_number
   claim @aligner.captures == @sweep.captured
   claim @sweep.lines == @aligner.rows + 2 * @aligner.gap
 
@@ -125,16 +126,23 @@ pub fn Scan.start(calibration: Calibration, settings: Settings = Settings {}) ->
   }
 
   claim if fails BadSettings(_) {
-    not (Device.datasheet returned calibration.sheet and settings.suit(calibration.sheet))
+    not settings.suit(calibration.sheet)
+      or any Device.datasheet returned sheet { sheet != calibration.sheet }
+      or any Device.serial_number returned number { number != calibration.serial_number }
   }
 
   reservation = Reservation()
   sheet = Device.datasheet()
-  if sheet != calibration.sheet { fail BadSettings.other_scanner }
+  serial_number = Device.serial_number()
+  if sheet != calibration.sheet or serial_number != calibration.serial_number {
+    fail BadSettings.other_scanner
+  }
+
   plan = Plan(settings, sheet)
   stride = plan.columns.stride
   gap = sheet.row_gap / stride
   scan = Scan {
+    serial_number,
     sweep: Sweep.start(
       sheet.motor,
       first_at: sheet.film_at + plan.top * sheet.steps_per_line,
@@ -207,7 +215,13 @@ pub fn Scan.advance(edit self) fails Fault uses Device {
   // A stop or a change of speed takes no row.
   claim @rows_taken() == (old self).rows_taken()
 
+  @check_machine()
   if @sweep.advance(@aligner.room()) { @aligner.store_capture() }
+}
+
+// Each call uses whichever Device its caller provides, and it's a bug of theirs to change that.
+fn Scan.check_machine(self) {
+  if Device.serial_number() != @serial_number { panic("this scan was started on another scanner") }
 }
 
 internal spec fn Scan.work_left(self) -> (Int, Int) { @sweep.work_left() }
@@ -253,6 +267,7 @@ pub fn Scan.cancel(take self) fails Fault uses Device {
   claim before Device.step(_, _) { Device.release never called }
   claim before Device.rest { Device.release never called }
 
+  @check_machine()
   @sweep.cancel() catch fault {
     Scan { .. } = take self
     Device.release()

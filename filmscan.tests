@@ -692,12 +692,13 @@ test "a scan that was started on one machine can't be carried on or canceled on 
   cancels = each(true, false)
   other = Simulator(confetti, small_scanner, Quirks { seed: 2 })
   with Device = (SharedScanner { scanner: other, serial_number: 2 }) {
+    expect Device.reserve()
     expect tasks.isolated(() => {
       var scan = with Device = Simulator(confetti, small_scanner) { Scan.start(calibrate()) }
       if not cancels { _ = scan.take_rows(1) }
       scan.cancel()
     }) fails _
 
-    expect Device.scanner.steps == 0 and Device.release never called
+    expect Device.scanner.steps == 0 and not Device.reserve()
   }
 }

@@ -86,3 +86,13 @@ test "a step is late by its own speed, and the time away counts toward it" {
   expect scanner.steps == 2 and scanner.position == 2 and scanner.speed == 0
   expect scanner.step(:forward, 200) succeeds
 }
+
+test "two simulators have the same serial number just when they have the same seed" (
+  a: Int,
+  b: Int,
+) {
+  scanner = Simulator(confetti, small_scanner, Quirks { seed: a })
+  seed = each(a, b)
+  other = Simulator(confetti, small_scanner, Quirks { seed, noise: 9, slack: 1, starts_at: 5 })
+  expect (scanner.serial_number() == other.serial_number()) == (a == seed)
+}

@@ -27,7 +27,7 @@ pub BadSettings is Shown {
       :empty_area => "the area to scan is empty"
       :area_off_slide => "the area to scan isn't all on the slide"
       :no_buffer => "the buffer has to hold at least one row"
-      :other_scanner => "the calibration was measured on another kind of scanner"
+      :other_scanner => "the calibration was measured on another scanner"
     }
   }
 }
