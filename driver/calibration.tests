@@ -135,3 +135,11 @@ test "a calibration that's refused for a bad cell leaves the device free" {
     for _ in 0..2 { expect calibrate() fails BadCell.dead(:green, 4) }
   }
 }
+
+test "a home switch that's stuck pressed is found out within a few steps" {
+  quirks = Quirks { defect: :stuck_home_switch(true), starts_at: each(0, 10_000) }
+  with Device = Simulator(confetti, quirks: quirks) {
+    expect calibrate() fails Fault.home_not_found
+    expect Device.steps <= 27 and Device.speed == 0 and Device.violations == []
+  }
+}
