@@ -19,6 +19,7 @@ pub data Motor {
   slack: Figure,  // The most steps that it can take after reversing before the carriage follows.
   settle_steps: PositiveFigure,  // How far the carriage goes on shaking after a change of speed.
   travel: PositiveFigure,  // How far the carriage can go from home.
+  behind_home: PositiveFigure,  // How far the rail goes on behind home.
 } where start_speed <= top_speed
 
 // The scanner's fixed properties. A line is as tall as a cell is wide. Each `_at` says how many

@@ -349,6 +349,7 @@ fn Design.sheet(self) -> Datasheet {
       slack: @slack,
       settle_steps: @settling + 1,
       travel: film_at + (39 + 2 * row_gap) * steps_per_line + ramp_steps,
+      behind_home: 1,
     },
     dpi: 1200,
     cells: 6,

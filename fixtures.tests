@@ -10,6 +10,7 @@ pub const small_scanner = Datasheet {
     slack: 12,
     settle_steps: 3,
     travel: 400,
+    behind_home: 2,
   },
   dpi: 1200,
   cells: 6,

@@ -15,6 +15,7 @@ pub const slide_scanner: Datasheet = Datasheet {
     slack: 24,
     settle_steps: 12,
     travel: 23_400,
+    behind_home: 2,
   },
   dpi: 4000,
   cells: 3780,
@@ -56,9 +57,6 @@ pub type Violation =
 
 const full_scale = 65_535
 const rest_time = 2ms
-
-// The rail goes on for this many steps behind home.
-const rail_behind_home = 2
 
 // What surrounds the film and the strips is gray, so that it can't pass for either strip.
 const holder_shade = 20_000
@@ -138,7 +136,7 @@ pub Simulator is Device {
     if @quirks.defect == :jam(@steps - 1) { @stall(:jammed) }
 
     moved = @turn_gears(direction)
-    if not (-rail_behind_home <= @position + moved <= @sheet.motor.travel) {
+    if not (-@sheet.motor.behind_home <= @position + moved <= @sheet.motor.travel) {
       @note(:hit_end_of_rail)
       @stall(:jammed)
     }

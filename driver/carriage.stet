@@ -56,6 +56,9 @@ spec fn Carriage.can_step(self, direction: Direction, speed: Int) -> Bool {
 pub fn Carriage.home(motor: Motor) -> Carriage fails Fault {
   claim before Device.step(_, speed) { speed == motor.start_speed }
 
+  // Whatever the switch says, it goes no further forward than home could be.
+  claim Device.step(:forward).calls.size <= motor.behind_home + motor.slack + 1
+
   Device.rest()
   creep_past_switch(motor, :backward)
   creep_past_switch(motor, :forward)

@@ -1,5 +1,6 @@
+import ../device { Datasheet }
 import ../fixtures { confetti, small_scanner }
-import ../simulator { Quirks, Simulator }
+import ../simulator { Defect, Quirks, Simulator }
 
 type Mark = Int where 0 <= it <= 400
 type Slack = Int where 0 <= it <= 12
@@ -22,6 +23,41 @@ test "homing gives up if the switch is stuck" {
   with Device = scanner_with(Quirks { slack: 1000 }) {
     expect Carriage.home(small_scanner.motor) fails :home_not_found
     expect Device.speed == 0 and Device.steps == 400 + 12 + 1
+  }
+}
+
+type Overrun = Int where 1 <= it <= 5
+
+test "homing only touches the end of the rail if the switch gives it no way to know" (
+  left_at: Mark,
+  backed: Slack,
+  slack: Slack,
+  behind_home: Overrun,
+) {
+  motor = Motor { ..small_scanner.motor, behind_home }
+  stuck_at: Bool? = each(none, true, false)
+  starts_at = each(left_at, left_at % 3, 400 - left_at % 20)
+  defect = stuck_at.map(is_pressed => Defect.stuck_home_switch(is_pressed))
+  quirks = Quirks { starts_at, slack, defect }
+  with Device = Simulator(confetti, Datasheet { ..small_scanner, motor }, quirks) {
+    // It may have been left going backward, as far as the very end of the rail.
+    for _ in 0..2 * backed {
+      if Device.position > -behind_home { Device.step(:backward, 200) }
+    }
+
+    is_near_end = motor.travel - Device.position < behind_home + motor.slack + 1
+    if stuck_at is none {
+      expect Carriage.home(motor) succeeds
+      expect Device.position == 0 and Device.violations == []
+    } else if stuck_at == true and not is_near_end {
+      expect Carriage.home(motor) fails :home_not_found
+      expect Device.violations == []
+    } else {
+      expect Carriage.home(motor) fails _
+      expect Device.violations.all(violation => violation == :hit_end_of_rail)
+    }
+
+    expect Device.speed == 0
   }
 }
 
