@@ -6,7 +6,6 @@
 - **How is a line exposed?** A scan that slows down has to match one that doesn't, so the exposure can't depend on the speed. The driver assumes a lamp that gives each line one short flash, which is always the same.
 - **Should a device be able to wait?** SPEC.md only speaks of a simulated scanner. For now a `Device` can poll, but the compiler refuses one that sleeps or waits for a reply. Allowing that would give each of its operations a time limit, and the driver a new fault to handle.
 - **Should stops count as frequent with a large buffer?** A scan only resumes at half full, so with over 200 rows of buffer it never slows. For a computer that takes 4 ms a row, a whole slide has 6 stops with 8 rows and 45 with 100, and takes as long either way. The limit of 200 could grow with the buffer instead.
-- **May homing touch the end of the rail if the home switch is stuck?** For now it creeps at the start speed until the carriage jams or it has covered the rail's length, and then fails. If the datasheet said how far the rail goes behind home, a switch that's stuck pressed could be caught within a few steps.
 - **Should a cell that reads 0 on the dark strip be refused?** It may be clipping, and would then lose shadow detail. For now it's accepted, since a good sensor may read exactly 0 there.
 
 ## Rules that must always hold
@@ -16,7 +15,7 @@
 4. No row is captured while the carriage is speeding up, slowing down or taking up the gear slack.
 5. An even patch of film comes out even, however much the sensor's cells differ.
 6. A scan holds only a few lines in memory, however long the slide or slow my computer.
-7. The motor is never asked for more than it can do, and the carriage never hits the end of its rail, so long as the home switch works.
+7. The motor is never asked for more than it can do, and the carriage never hits the end of its rail. Only homing may touch the end, at the start speed, and in two cases: a switch that never presses, and one that's stuck pressed with the carriage closer to the far end than homing's forward limit.
 8. However long my computer pauses between calls, every row that I get is the one that an undisturbed scan gives, and none is captured while the carriage is unsteady.
 9. From its start until it's canceled, done or not, a scan has the device to itself. A calibration or scan that's refused does nothing to the scan in progress.
 10. No picture is evened out by another machine's calibration.
@@ -33,4 +32,5 @@
 - A device that's in use answers `busy` before the settings or the calibration are looked at. It's free again after any cancel, start that fails, or calibration, however it ended.
 - A calibration is refused, before anything moves, by a scanner with a different serial number or datasheet. Simulators have the same serial number just when they have the same seed.
 - A scan or a calibration is refused if the rail has no room for its run-up or its braking at top speed.
+- Homing's forward limit is the rail behind home, plus the slack, plus one, which is 27 steps on the slide scanner. If the switch is still pressed by then, it fails with `home_not_found`. Gears that are much looser than their datasheet fail the same way.
 - A carriage is parked when its motor is back at home. Having come backward, the carriage itself stops short by the gear slack.

@@ -81,8 +81,12 @@ test "a noisy scan stays close to the film, even across stops" {
   expect 3 < worst_error(scan_confetti(delays: [40], quirks: Quirks { noise: 100 })) < 300
 }
 
-test "gears that are looser than their datasheet do leave seams" {
-  with Device = Simulator(confetti, small_scanner, Quirks { slack: 20 }) {
+test "gears that are looser than their datasheet do leave seams, unless homing finds them out" {
+  expect scan_confetti(quirks: Quirks { slack: 20 }) fails Fault.home_not_found
+
+  // With more rail behind home, homing has the steps to spare.
+  sheet = Datasheet { ..small_scanner, motor: Motor { ..small_scanner.motor, behind_home: 8 } }
+  with Device = Simulator(confetti, sheet, Quirks { slack: 20 }) {
     calibration = calibrate()
     expect worst_error(scan_with(calibration)) <= 3
     expect worst_error(scan_with(calibration, delays: [40])) > 10_000

@@ -60,13 +60,14 @@ pub fn Carriage.home(motor: Motor) -> Carriage fails Fault {
   claim Device.step(:forward).calls.size <= motor.behind_home + motor.slack + 1
 
   Device.rest()
-  creep_past_switch(motor, :backward)
-  creep_past_switch(motor, :forward)
+  creep_past_switch(motor, :backward, motor.travel)
+  creep_past_switch(motor, :forward, motor.behind_home)
   Carriage { motor, position: 0, level: 0, direction: :forward }
 }
 
-fn creep_past_switch(motor: Motor, direction: Direction) fails Fault {
-  var steps_left = motor.travel + motor.slack + 1
+// `rail` is the furthest that the carriage can be from home, on the side that it starts from.
+fn creep_past_switch(motor: Motor, direction: Direction, rail: Size) fails Fault {
+  var steps_left = rail + motor.slack + 1
   while not is_past_switch(direction) and steps_left > 0 {
     Device.step(direction, motor.start_speed)
     steps_left -= 1

@@ -1,6 +1,6 @@
 import ../device { Datasheet }
 import ../fixtures { confetti, small_scanner }
-import ../simulator { Defect, Quirks, Simulator }
+import ../simulator { Defect, Quirks, Simulator, slide_scanner }
 
 type Mark = Int where 0 <= it <= 400
 type Slack = Int where 0 <= it <= 12
@@ -14,8 +14,25 @@ test "home is the same place from any start, with any slack" {
   }
 }
 
+test "the slide scanner finds home from either end of its rail" {
+  with Device = Simulator(confetti, quirks: Quirks { starts_at: each(0, 23_400) }) {
+    // With the gears' slack and the 2 steps behind home, this is as far back as it can be left.
+    if Device.position == 0 {
+      for _ in 0..24 + 2 { Device.step(:backward, 200) }
+    }
+
+    expect Carriage.home(slide_scanner.motor).rests_at(0)
+    expect Device.position == 0 and Device.violations == []
+  }
+}
+
 test "homing gives up if the switch is stuck" {
-  with Device = scanner_with(Quirks { defect: :stuck_home_switch(each(true, false)) }) {
+  with Device = scanner_with(Quirks { defect: :stuck_home_switch(true) }) {
+    expect Carriage.home(small_scanner.motor) fails :home_not_found
+    expect Device.steps == 2 + 12 + 1
+  }
+
+  with Device = scanner_with(Quirks { defect: :stuck_home_switch(false) }) {
     expect Carriage.home(small_scanner.motor) fails :jammed
   }
 
