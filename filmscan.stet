@@ -35,6 +35,10 @@ pub fn with_scan<T: Owned, E>(
   settings: Settings,
   work: fn(edit Scan) -> T fails E | Fault,
 ) -> T fails BadSettings | Fault | E uses Device {
+  // However the work ends, the scan is canceled, and a fault on the way home is what's reported.
+  claim Scan.cancel.calls.size == Int(Scan.start returned _) except [work]
+  claim every Scan.cancel(_) failed fault { fails Fault(given) and given == fault } except [work]
+
   var scan = Scan.start(calibration, settings)
   outcome = work(edit scan) catch problem {
     scan.cancel()

@@ -286,6 +286,17 @@ test "a jam on the way home is reported, even though the computer failed first" 
   }
 }
 
+test "a jam on the way home is reported, even though the computer returned early" {
+  calibration = with Device = Simulator(confetti, small_scanner) { calibrate() }
+  with Device = Simulator(confetti, small_scanner, Quirks { defect: :jam(100) }) {
+    expect with_scan(calibration, Settings {}, scan => {
+      while Device.steps < 90 { expect scan.advance() succeeds }
+    }) fails Fault.jammed
+
+    expect Device.speed == 0
+  }
+}
+
 test "a fault during calibration is reported" {
   expect scan_confetti(quirks: Quirks { defect: :jam(each(0, 50, 300)) }) fails Fault.jammed
   expect scan_confetti(quirks: Quirks {
