@@ -208,6 +208,11 @@ pub fn Scan.advance(edit self) fails Fault uses Device {
   claim fails == (@phase() is :failed(_))
   claim if had_failed { Device.step never called and Device.capture never called }
 
+  // Nothing is captured after a step that was late or jammed, and the caller is told which.
+  claim before Device.capture { Device.step never failed _ }
+  claim every Device.step(_, _) failed fault { @phase() == :failed(fault) }
+  claim if fails Fault(fault) { @phase() == :failed(fault) }
+
   // If the sensor fails, the carriage brakes to rest. A step that fails has stopped it anyway.
   claim if fails and not had_failed { @sweep.carriage.level == 0 or Device.step failed _ }
 
@@ -261,6 +266,9 @@ pub fn Scan.cancel(take self) fails Fault uses Device {
   claim if succeeds {
     any Sweep.cancel(canceled) returned _ { is_home(canceled.carriage) }
   }
+
+  // A step that's late or jammed isn't passed over.
+  claim if succeeds { Device.step never failed _ }
 
   // It neither moves nor frees another machine.
   claim before Sweep.cancel(_) { is_machine_of((old @aligner).calibration) }

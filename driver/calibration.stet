@@ -148,6 +148,9 @@ fn average_strip(sheet: Datasheet, strip_at: Int) -> List<List<u16>> fails Fault
   claim never uses Device.release
   claim before Sweep.start(motor, _, _, _) { motor == sheet.motor }
 
+  // A step that's late or jammed isn't passed over.
+  claim if succeeds { Device.step never failed _ }
+
   // It ends parked, since the next homing would stop a moving carriage dead.
   claim Carriage.home.calls.size <= 1
   claim if succeeds {
@@ -200,6 +203,7 @@ fn average_strip(sheet: Datasheet, strip_at: Int) -> List<List<u16>> fails Fault
       last Sweep.advance(ended, _) returned _ and ended.phase == :parked
     }
 
+    invariant Device.step never failed _
     invariant sweep.first_at == strip_at and sweep.pitch == sheet.steps_per_line
     invariant every color: Color {
       lines_read(read_line.calls, color) == lines_passed(color, sweep.captured, sheet)

@@ -55,6 +55,7 @@ spec fn Carriage.can_step(self, direction: Direction, speed: Int) -> Bool {
 // switch, so positions don't depend on how much slack the gears really have.
 pub fn Carriage.home(motor: Motor) -> Carriage fails Fault {
   claim before Device.step(_, speed) { speed == motor.start_speed }
+  claim if succeeds { Device.step never failed _ }
 
   // Whatever the switch says, it goes no further forward than home could be.
   claim Device.step(:forward).calls.size <= motor.behind_home + motor.slack + 1

@@ -117,6 +117,7 @@ pub fn Sweep.advance(edit self, room: Room) -> Bool fails Fault {
     @work_left() < (old self).work_left()
   }
 
+  claim if succeeds { Device.step never failed _ }
   claim if fails and old @phase is not :failed(_) { @carriage.level == 0 or Device.step failed _ }
   claim @first_at == old @first_at and @pitch == old @pitch and @lines == old @lines
   claim @carriage.motor == old @carriage.motor
