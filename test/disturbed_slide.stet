@@ -1,0 +1,55 @@
+// Scans a whole slide at full resolution through pauses and second users, and compares each row
+// with that of an undisturbed scan. The tests in filmscan.tests do so with only a few cells.
+
+import filmscan { Area, Row, Scan, Settings }
+import filmscan/device { Color, Device, Fault }
+import filmscan/simulator { Simulator, slide_scanner }
+
+type Picture = List<List<u16>>
+
+fn film(x: Int, y: Int, color: Color) -> u16 { u16.wrap(x * 7919 + y * 25_033 + Int(color) * 999) }
+
+fn samples(row: Row) -> List<u16> { row.red + row.green + row.blue }
+
+fn scan_from(top: Int, calibration: filmscan.Calibration, edit picture: Picture) {
+  area = Area { left: 0, top, width: slide_scanner.cells, height: slide_scanner.film_lines - top }
+  filmscan.with_scan(calibration, Settings { area }, scan => {
+    while not scan.is_done() {
+      scan.advance()
+      _ = scan.take_row(row => picture.push(samples(row)))
+    }
+  })
+}
+
+// After each row, someone else tries the scanner, and the computer is away for one step's time.
+// After row 3,000 it's away for a microsecond more.
+fn scan_until_late(edit scan: Scan, edit scanner: Simulator, edit picture: Picture) {
+  while not scan.is_done() {
+    with Device = edit scanner { scan.advance() }
+    if not scan.take_row(row => picture.push(samples(row))) { continue }
+    with Device = edit scanner {
+      _ = filmscan.calibrate() catch Fault.busy {}
+    }
+
+    scanner.pause(if picture.size == 3000 { 501us } else { 500us })
+  }
+}
+
+fn main() {
+  var scanner = Simulator(film), whole: Picture = [], picture: Picture = []
+  calibration = with Device = edit scanner { filmscan.calibrate() }
+  with Device = edit scanner { scan_from(0, calibration, edit whole) }
+
+  var scan = with Device = edit scanner { Scan.start(calibration) }
+  scan_until_late(edit scan, edit scanner, edit picture) catch _ {}
+  phase = scan.phase()
+  with Device = edit scanner {
+    scan.cancel() catch :late {}
+  }
+
+  if phase != :failed(:late) or picture.size != 3000 { panic("it wasn't late at row 3,000") }
+
+  with Device = edit scanner { scan_from(3000, calibration, edit picture) }
+  if picture.size != 5670 or picture != whole { panic("the pictures differ") }
+  if scanner.violations != [] { panic("the simulator noted {scanner.violations}") }
+}
