@@ -1,12 +1,7 @@
 # Notes
 
 ## Open questions
-- **Should a scan that has slowed down speed up again?** SPEC.md only says that it slows. Nothing may be captured during a change of speed, so speeding up would cost a stop of its own. For now a scan stays slow to its end, and the next one starts at full speed.
-- **Should a dead sensor cell be painted over?** Filling it in from its neighbors would put invented pixels in a photograph. For now calibration fails, and names the cell.
-- **How is a line exposed?** A scan that slows down has to match one that doesn't, so the exposure can't depend on the speed. The driver assumes a lamp that gives each line one short flash, which is always the same.
-- **Should a device be able to wait?** SPEC.md only speaks of a simulated scanner. For now a `Device` can poll, but the compiler refuses one that sleeps or waits for a reply. Allowing that would give each of its operations a time limit, and the driver a new fault to handle.
-- **Should stops count as frequent with a large buffer?** A scan only resumes at half full, so with over 200 rows of buffer it never slows. For a computer that takes 4 ms a row, a whole slide has 6 stops with 8 rows and 45 with 100, and takes as long either way. The limit of 200 could grow with the buffer instead.
-- **Should a cell that reads 0 on the dark strip be refused?** It may be clipping, and would then lose shadow detail. For now it's accepted, since a good sensor may read exactly 0 there.
+None.
 
 ## Rules that must always hold
 1. I get every row of my picture exactly once, from top to bottom.
@@ -22,11 +17,14 @@
 
 ## Other rules
 - The carriage stops only when it reaches a line that there's no room for, and sets off again once the buffer is at most half full.
-- Stops are frequent when three at one speed fall within 200 rows of the picture. The scan then drops halfway down the motor's ramp, but never below the start speed. On the simulated slide scanner that takes off 25% to 45% of the speed. A motor that reaches top speed in one step drops straight to its start speed.
+- Stops are frequent when three at one speed fall within 200 rows of the picture, with any buffer. The scan then drops halfway down the motor's ramp, but never below the start speed. On the simulated slide scanner that takes off 25% to 45% of the speed. A motor that reaches top speed in one step drops straight to its start speed.
+- A scan that has slowed stays slow to its end. The next one starts at full speed.
+- Each line gets one flash of the lamp, which is the same at any speed.
 - A lower resolution uses every nth cell and line, without averaging, and rounds the picture's size up. It's refused unless n divides the gap between the color rows.
 - An area is given in the sensor's own cells and lines, and is refused if it's empty or partly off the slide.
 - A reading that's darker than the dark strip comes out as 0, and one that's brighter than the white strip as 65,535. Samples are linear, with no gamma.
-- A cell is saturated if at least half its readings of the white strip are at full scale.
+- A cell is saturated if at least half its readings of the white strip are at full scale. It may read 0 on the dark strip.
+- A dead cell is never painted over. The calibration fails, and names it.
 - A step is late if the motor is turning and the computer has been away for longer than that step takes, which is 1/speed. Exactly that long is in time, and pauses with no step between them add up. A late step isn't taken.
 - A hardware fault or a late step ends the scan, calibration or cancel for good, with the motor at rest where it is. Rows that were finished can still be taken, and canceling that scan fails with the same fault.
 - A device that's in use answers `busy` before the settings or the calibration are looked at. It's free again after any cancel, start that fails, or calibration, however it ended.
