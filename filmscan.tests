@@ -406,10 +406,7 @@ test "on any scanner, an interrupted scan matches an uninterrupted one and the f
   expect worst_error(picture, left, top, stride) <= 3
 }
 
-// The slide scanner, cut down to a few cells to keep the tests quick.
-const narrow_scanner = Datasheet { ..slide_scanner, cells: 3 }
-
-fn undisturbed_slide() -> Picture { scan_confetti(sheet: narrow_scanner) }
+fn undisturbed_slide() -> Picture { scan_confetti(sheet: slide_scanner) }
 
 // Takes each row as soon as it's ready, until it has `count` of them. None of that may fail.
 fn Scan.take_rows(edit self, count: Int) -> Picture {
@@ -425,7 +422,7 @@ fn Scan.take_rows(edit self, count: Int) -> Picture {
 
 test "a pause at speed ends the scan, and a new one can pick up where it left off" {
   whole = undisturbed_slide()
-  with Device = Simulator(confetti, narrow_scanner) {
+  with Device = Simulator(confetti, slide_scanner) {
     calibration = calibrate()
     var scan = Scan.start(calibration)
     expect scan.take_rows(100) == whole[..100]
@@ -438,14 +435,14 @@ test "a pause at speed ends the scan, and a new one can pick up where it left of
     expect Device.speed == 0 and Device.violations == []
     expect scan.cancel() fails :late
 
-    area = Area { left: 0, top: 100, width: narrow_scanner.cells, height: 5570 }
+    area = Area { left: 0, top: 100, width: slide_scanner.cells, height: 5570 }
     expect with_scan(calibration, Settings { area }, rest => rest.finish()) == whole[100..]
     expect whole.size == 5670 and Device.violations == []
   }
 }
 
 test "a computer that's away for just one step's time after every row disturbs nothing" {
-  with Device = Simulator(confetti, narrow_scanner) {
+  with Device = Simulator(confetti, slide_scanner) {
     var scan = Scan.start(calibrate()), picture: Picture = []
     while not scan.is_done() {
       expect scan.advance() succeeds
@@ -459,7 +456,7 @@ test "a computer that's away for just one step's time after every row disturbs n
 }
 
 test "a long pause is harmless while the carriage waits for room" {
-  with Device = Simulator(confetti, narrow_scanner) {
+  with Device = Simulator(confetti, slide_scanner) {
     var scan = Scan.start(calibrate())
     while scan.stops() == 0 or scan.phase() != :waiting { expect scan.advance() succeeds }
     Device.pause(10s)
@@ -539,7 +536,7 @@ test "the computer may be away for as long as a step takes, and any longer spoil
 
 test "a scan has the device to itself until it's canceled, even once it's done" {
   whole = undisturbed_slide()
-  with Device = Simulator(confetti, narrow_scanner) {
+  with Device = Simulator(confetti, slide_scanner) {
     calibration = calibrate()
     var scan = Scan.start(calibration)
     expect scan.take_rows(100) == whole[..100]
@@ -595,9 +592,9 @@ test "others may try the device before every turn of a scan, and it makes no dif
 }
 
 test "a start, a calibration or a cancel that fails leaves the device free" {
-  calibration = with Device = Simulator(confetti, narrow_scanner) { calibrate() }
+  calibration = with Device = Simulator(confetti, slide_scanner) { calibrate() }
   defect = each(none, Defect.jam(50), Defect.jam(1000))
-  with Device = Simulator(confetti, narrow_scanner, Quirks { defect }) {
+  with Device = Simulator(confetti, slide_scanner, Quirks { defect }) {
     if defect is none {
       expect intrude(:scan_at_bad_dpi, calibration) fails BadSettings.unsupported_dpi(700)
     } else if defect == :jam(50) {
@@ -691,14 +688,14 @@ test "even a calibration that panics leaves the device free" {
 }
 
 test "a calibration is only accepted by the machine that it was measured on" {
-  calibration = with Device = Simulator(confetti, narrow_scanner) { calibrate() }
-  with Device = Simulator(confetti, narrow_scanner, Quirks { seed: 2 }) {
+  calibration = with Device = Simulator(confetti, slide_scanner) { calibrate() }
+  with Device = Simulator(confetti, slide_scanner, Quirks { seed: 2 }) {
     expect scan_with(calibration) fails BadSettings.other_scanner
     expect Device.steps == 0
   }
 
   quirks = each(Quirks { seed: 1 }, Quirks { seed: 1, slack: 10, starts_at: 5000 })
-  with Device = Simulator(confetti, narrow_scanner, quirks) {
+  with Device = Simulator(confetti, slide_scanner, quirks) {
     expect scan_with(calibration) == undisturbed_slide()
   }
 }

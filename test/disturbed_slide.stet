@@ -1,5 +1,5 @@
 // Scans a whole slide at full resolution through pauses and second users, and compares each row
-// with that of an undisturbed scan. The tests in filmscan.tests do so with only a few cells.
+// with that of an undisturbed scan.
 
 import filmscan { Area, Row, Scan, Settings }
 import filmscan/device { Color, Device, Fault }
