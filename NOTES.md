@@ -6,14 +6,16 @@ None.
 ## Rules that must always hold
 1. I get every row of my picture exactly once, from top to bottom.
 2. The red, green and blue of a row all come from the same place on the film.
-3. With noise off, a scan that was interrupted is exactly the one that I'd have got without interruptions.
+3. With noise off, a scan that was interrupted is exactly the one that I'd have got without interruptions, however often and wherever it stops, is held, fails and is resumed.
 4. No row is captured while the carriage is speeding up, slowing down or taking up the gear slack.
 5. An even patch of film comes out even, however much the sensor's cells differ.
 6. A scan holds only a few lines in memory, however long the slide or slow my computer.
-7. The motor is never asked for more than it can do, and the carriage never hits the end of its rail. Only homing may touch the end, at the start speed, and in two cases: a switch that never presses, and one that's stuck pressed with the carriage closer to the far end than homing's forward limit.
+7. The motor is never asked for more than it can do, and never runs the carriage into the end of its rail, even after any number of slips within the datasheet. Only homing may touch the end, at the start speed, and in two cases: a switch that never presses, and one that's stuck pressed with the carriage closer to the far end than homing's forward limit.
 8. However long my computer pauses between calls, every row that I get is the one that an undisturbed scan gives, and none is captured while the carriage is unsteady.
-9. From its start until it's canceled, done or not, a scan has the device to itself. A calibration or scan that's refused does nothing to the scan in progress.
+9. From its start until it's canceled, a scan has the device to itself, even while it's done, held or failed. A calibration or scan that's refused does nothing to the scan in progress.
 10. No picture is evened out by another machine's calibration.
+11. After a late step or a jam, nothing is captured until home has been found again.
+12. From when I ask for a hold until I resume, nothing is captured. Once the scan is held, the motor stays at rest until I resume or cancel.
 
 ## Other rules
 - The carriage stops only when it reaches a line that there's no room for, and sets off again once the buffer is at most half full.
@@ -26,7 +28,12 @@ None.
 - A cell is saturated if at least half its readings of the white strip are at full scale. It may read 0 on the dark strip.
 - A dead cell is never painted over. The calibration fails, and names it.
 - A step is late if the motor is turning and the computer has been away for longer than that step takes, which is 1/speed. Exactly that long is in time, and pauses with no step between them add up. A late step isn't taken.
-- A hardware fault or a late step ends the scan, calibration or cancel for good, with the motor at rest where it is. Rows that were finished can still be taken, and canceling that scan fails with the same fault.
+- A hardware fault or a late step leaves the motor at rest where it is. It ends a calibration, a start or a cancel for good, and a scan until it's resumed. Meanwhile, rows that were finished can still be taken, and canceling that scan fails with the same fault.
+- A scan whose motor is already at rest is `held` as soon as I ask. One that brakes to rest just as it gets home is `held` too, and parks when it's resumed.
+- A resumed scan sets off as after a stop, even if it hadn't finished braking. Neither a hold nor a fault counts as a stop, or toward slowing down.
+- Every late step or jam may slip the carriage, even at the start speed, or while it's finding home or braking after a sensor failure. Slips add up until home is found. The carriage travels at speed to where home would be if each had been the furthest backward, stops, and creeps from there.
+- A hold doesn't renew homing's limits. Resuming after a fault does, `home_not_found` included, since homing starts over.
+- A simulated slip leaves the gears' slack as it was. It ends at the end of the rail, which is no violation.
 - A device that's in use answers `busy` before the settings or the calibration are looked at. It's free again after any cancel, start that fails, or calibration, however it ended.
 - A calibration is refused, before anything moves, by a scanner with a different serial number or datasheet. Simulators have the same serial number just when they have the same seed.
 - A scan or a calibration is refused if the rail has no room for its run-up or its braking at top speed.
