@@ -20,6 +20,7 @@ pub data Motor {
   settle_steps: PositiveFigure,  // How far the carriage goes on shaking after a change of speed.
   travel: PositiveFigure,  // How far the carriage can go from home.
   behind_home: PositiveFigure,  // How far the rail goes on behind home.
+  max_slip: Figure,  // The most that the carriage slips, either way, at a late step or a jam.
 } where start_speed <= top_speed
 
 // The scanner's fixed properties. A line is as tall as a cell is wide. Each `_at` says how many
@@ -68,7 +69,7 @@ pub port Device {
   is_behind_home() readonly -> Bool
 
   // Turns the motor by one step, which ends 1/speed seconds after the one before it. If it fails,
-  // the motor has stopped.
+  // the motor has stopped, and the carriage may have slipped by up to `max_slip`.
   //
   // If the motor is turning, and the computer has been away for longer than 1/speed seconds in all
   // since the latest step, this has to fail with `late` and take no step. The driver has no clock.

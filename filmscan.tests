@@ -347,6 +347,7 @@ data Design {
   gap: Small,
   gearing: Small,
   left_at: Medium,
+  max_slip: Medium,
 }
 
 fn Design.sheet(self) -> Datasheet {
@@ -365,6 +366,7 @@ fn Design.sheet(self) -> Datasheet {
       settle_steps: @settling + 1,
       travel: film_at + (39 + 2 * row_gap) * steps_per_line + ramp_steps,
       behind_home: 1,
+      max_slip: @max_slip,
     },
     dpi: 1200,
     cells: 6,

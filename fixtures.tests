@@ -11,6 +11,7 @@ pub const small_scanner = Datasheet {
     settle_steps: 3,
     travel: 400,
     behind_home: 2,
+    max_slip: 10,
   },
   dpi: 1200,
   cells: 6,

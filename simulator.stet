@@ -16,6 +16,7 @@ pub const slide_scanner: Datasheet = Datasheet {
     settle_steps: 12,
     travel: 23_400,
     behind_home: 2,
+    max_slip: 40,
   },
   dpi: 4000,
   cells: 3780,
@@ -35,6 +36,7 @@ pub data Quirks {
   noise: u8 = 0,          // The most that a reading is off by, either way.
   slack: Figure? = none,  // The gears' real slack, if it isn't the datasheet's.
   starts_at: Figure = 0,  // Where the carriage was left.
+  slip: Int = 0,          // How far it slips at each late step or jam. Backward is negative.
   defect: Defect? = none,
 }
 
@@ -207,6 +209,12 @@ fn Simulator.turn_gears(edit self, direction: Direction) -> Int {
 
 fn Simulator.stall(edit self, fault: Fault) fails Fault {
   @stand_still()
+
+  // A slip ends at the end of the rail, and does it no harm.
+  @position += @quirks.slip.clamp(
+    -@sheet.motor.behind_home - @position,
+    @sheet.motor.travel - @position,
+  )
   fail fault
 }
 

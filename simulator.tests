@@ -96,3 +96,23 @@ test "two simulators have the same serial number just when they have the same se
   other = Simulator(confetti, small_scanner, Quirks { seed, noise: 9, slack: 1, starts_at: 5 })
   expect (scanner.serial_number() == other.serial_number()) == (a == seed)
 }
+
+test "the carriage slips at each jam or late step, as far as the end of the rail" {
+  (slip, after_jam, after_late) = each((0, 50, 51), (7, 57, 65), (-30, 20, -2), (200, 250, 400))
+  var scanner = Simulator(confetti, small_scanner, Quirks { slip, defect: :jam(50) })
+  expect scanner.creep(:forward, 51) fails :jammed
+  expect scanner.position == after_jam
+
+  scanner.creep(:forward, 1)
+  scanner.pause(1s)
+  expect scanner.step(:forward, 200) fails :late
+  expect scanner.position == after_late and scanner.violations == []
+}
+
+test "neither a sensor failure nor a rest makes the carriage slip" {
+  var scanner = Simulator(confetti, small_scanner, Quirks { slip: 7, defect: :sensor_failure(0) })
+  scanner.creep(:forward, 50)
+  expect scanner.capture() fails :sensor_failed
+  scanner.rest()
+  expect scanner.position == 50
+}
