@@ -216,8 +216,24 @@ pub fn Scan.advance(edit self) fails Fault uses Device {
   // If the sensor fails, the carriage brakes to rest. A step that fails has stopped it anyway.
   claim if fails and not had_failed { @sweep.carriage.level == 0 or Device.step failed _ }
 
+  // Only the caller starts or ends a hold. During one, the carriage brakes and then stays at rest.
+  spec was_on_hold = (old @sweep).is_on_hold()
+  claim if succeeds { @sweep.is_on_hold() == was_on_hold }
+  claim if was_on_hold {
+    Device.capture never called and @sweep.pace == old @sweep.pace
+  }
+
+  claim if was_on_hold and succeeds {
+    @sweep.carriage.level == max(old @sweep.carriage.level - 1, 0)
+      and (@phase() == :held) == (@sweep.carriage.level == 0)
+  }
+
+  claim if (old self).phase() == :held { Device.step never called and @phase() == :held }
+
   // Once the computer has caught up, every turn gets closer to the end.
-  claim if succeeds and (old @aligner).waiting() == 0 and (old self).phase() != :parked {
+  claim if succeeds
+      and (old @aligner).waiting() == 0
+      and (old self).phase() is not (:parked | :held) {
     @work_left() < (old self).work_left()
   }
 
@@ -226,6 +242,38 @@ pub fn Scan.advance(edit self) fails Fault uses Device {
 
   @check_machine()
   if @sweep.advance(@aligner.room()) { @aligner.store_capture() }
+}
+
+// Asks the carriage to brake, which it does as `advance` is called. Once the phase is `held`, the
+// computer may be away for as long as it likes. This does nothing if the scan is parked or failed.
+pub fn Scan.hold(edit self) uses nothing {
+  claim @has_same_progress(old self)
+  claim @phase()
+    == if (old self).phase() is :parked | :failed(_) {
+      (old self).phase()
+    } else if @sweep.carriage.level == 0 {
+      :held
+    } else {
+      :braking
+    }
+
+  @sweep.hold()
+}
+
+// Has `advance` carry on with a scan that's held or is braking for a hold.
+pub fn Scan.resume(edit self) uses nothing {
+  claim @has_same_progress(old self)
+  claim @phase() is not (:braking | :held)
+  claim (old self).phase() is :braking | :held or @phase() == (old self).phase()
+
+  @sweep.resume()
+}
+
+// Whether two scans have the same rows, lines, carriage, stops and speed.
+spec fn Scan.has_same_progress(self, other: Scan) -> Bool {
+  identical(@aligner, other.aligner)
+    and identical(@sweep.carriage, other.sweep.carriage)
+    and @sweep.pace == other.sweep.pace
 }
 
 // Each call uses whichever Device its caller provides, and it's a bug of theirs to change that.

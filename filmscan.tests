@@ -717,3 +717,104 @@ test "a scan that was started on one machine can't be carried on or canceled on 
     expect Device.scanner.steps == 0 and not Device.reserve()
   }
 }
+
+// A calibration that leaves the scanner under test fresh, with its clock and its counts at 0.
+fn calibration_for(sheet: Datasheet) -> Calibration {
+  with Device = Simulator(confetti, sheet) { calibrate() }
+}
+
+fn Scan.hold_until_held(edit self) {
+  @hold()
+  while @phase() != :held { expect @advance() succeeds }
+}
+
+// Takes each remaining row as soon as it's ready, and parks. None of that may fail.
+fn Scan.take_rest(edit self) -> Picture {
+  picture = @take_rows(@height() - @rows_taken())
+  while not @is_done() { expect @advance() succeeds }
+  picture
+}
+
+test "a held scan keeps its rows and the device, and stays at rest until it's resumed or canceled" {
+  whole = undisturbed_slide()
+  with Device = Simulator(confetti) {
+    var scan = Scan.start(calibration_for(slide_scanner)), picture = scan.take_rows(100)
+    while Device.captures < 119 { expect scan.advance() succeeds }
+
+    asked_at = Device.steps
+    scan.hold()
+    expect Device.steps == asked_at and Device.speed == 2000 and scan.phase() == :braking
+    scan.hold_until_held()
+    expect Device.steps == asked_at + 50 and Device.speed == 0 and Device.captures == 119
+    while scan.take_row_into(edit picture) {}
+    expect picture.size == 103
+
+    Device.pause(10s)
+    for _ in 0..1000 { expect scan.advance() succeeds }
+    expect Device.steps == asked_at + 50 and scan.phase() == :held
+    expect calibrate() fails Fault.busy
+
+    resumes = each(true, false)
+    if resumes {
+      scan.resume()
+      expect Device.steps == asked_at + 50
+      expect picture + scan.take_rest() == whole and scan.stops() == 0
+    }
+
+    scan.cancel()
+    expect Device.captures == if resumes { 5686 } else { 119 }
+    expect Device.speed == 0 and 0 <= Device.position <= 24
+    expect Device.violations == [] and Device.reserve()
+  }
+}
+
+test "a hold after every 100th row takes under 40 seconds, and doesn't slow the scan" {
+  whole = undisturbed_slide()
+  with Device = Simulator(confetti) {
+    var scan = Scan.start(calibration_for(slide_scanner)), picture: Picture = []
+    for _ in 0..56 {
+      picture += scan.take_rows(100)
+      scan.hold_until_held()
+      Device.pause(20ms)
+      scan.resume()
+    }
+
+    expect picture + scan.take_rest() == whole
+    expect scan.stops() == 0 and scan.speed() == 2000 and Device.captures == 5686
+    expect Device.elapsed < 40s and Device.violations == []
+    scan.cancel()
+  }
+}
+
+test "a resumed scan waits until the buffer is at most half full" {
+  whole = scan_confetti()
+  with Device = Simulator(confetti, small_scanner) {
+    var scan = Scan.start(calibration_for(small_scanner)), picture: Picture = []
+    while Device.captures < 2 * small_scanner.row_gap + 5 { expect scan.advance() succeeds }
+    scan.hold_until_held()
+    scan.resume()
+    for _ in 0..200 { expect scan.advance() succeeds }
+    expect scan.phase() == :waiting and scan.stops() == 0
+
+    expect scan.take_row_into(edit picture)
+    expect scan.advance() succeeds
+    expect scan.phase() == :running
+    expect picture + scan.take_rest() == whole
+    scan.cancel()
+  }
+}
+
+test "a scan that's at rest is held at once, unless it's parked" {
+  with Device = Simulator(confetti, small_scanner) {
+    with_scan(calibrate(), Settings {}, scan => {
+      scan.hold()
+      expect scan.phase() == :held
+      scan.resume()
+      expect scan.finish() == scan_confetti()
+      scan.hold()
+      expect scan.is_done()
+      scan.resume()
+      expect scan.is_done()
+    })
+  }
+}

@@ -26,6 +26,8 @@ pub fn scanning_never_allocates(take scan: Scan, sheet: Datasheet) fails Fault {
 
   with Device = (IdleScanner { sheet }) {
     scan.advance() catch _ {}
+    scan.hold()
+    scan.resume()
     _ = scan.take_row(_ => {})
     scan.cancel()
   }
@@ -44,13 +46,15 @@ pub fn canceling_ends(take scan: Scan) fails Fault uses Device {
   scan.cancel()
 }
 
-// However far behind the computer has been, once it keeps asking, it gets every row.
+// However far behind the computer has been, once it resumes and keeps asking, it gets every row.
 pub fn scanning_ends(edit scan: Scan) fails Fault uses Device {
   claim terminates
   claim if succeeds { scan.rows_taken() == scan.height() }
 
+  scan.resume()
   while not scan.is_done() {
     decreases (scan.height() - scan.rows_taken(), scan.work_left().0, scan.work_left().1)
+    invariant scan.phase() is not (:braking | :held)
 
     scan.advance()
     _ = scan.take_row(_ => {})

@@ -204,6 +204,7 @@ fn average_strip(sheet: Datasheet, strip_at: Int) -> List<List<u16>> fails Fault
     }
 
     invariant Device.step never failed _
+    invariant not sweep.is_on_hold()
     invariant sweep.first_at == strip_at and sweep.pitch == sheet.steps_per_line
     invariant every color: Color {
       lines_read(read_line.calls, color) == lines_passed(color, sweep.captured, sheet)

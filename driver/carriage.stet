@@ -134,9 +134,13 @@ pub fn Carriage.move_to(edit self, mark: Int) fails Fault {
   }
 }
 
+// Makes one move toward resting as soon as the motor can.
+pub fn Carriage.slow_down(edit self) fails Fault {
+  if @level > 1 { @step(@direction, @level - 1) } else { @rest() }
+}
+
 pub fn Carriage.brake(edit self) fails Fault {
-  while @level > 1 { @step(@direction, @level - 1) }
-  @rest()
+  while @level > 0 { @slow_down() }
 }
 
 // Takes one step forward, speeding up until it's at `level`.

@@ -18,6 +18,8 @@ pub type Phase =
   | running      // Going forward, and capturing lines once the run-up is over.
   | parking
   | parked
+  | braking  // Coming to rest for a hold.
+  | held     // At rest wherever that ended, until it's resumed.
   | failed(Fault)
 
 pub type Sweep {
@@ -32,14 +34,14 @@ pub type Sweep {
   claim @pitch > 0 and @captured <= @lines
   claim @first_at >= run_up(@carriage.motor, @pace.level)
   claim @first_at + (@lines - 1) * @pitch + @pace.level - 1 <= @carriage.motor.travel
-  claim if @phase is :waiting | :parked { @carriage.level == 0 }
+  claim if @phase is :waiting | :parked | :held { @carriage.level == 0 }
   claim if @phase == :parked { @carriage.position == 0 }
   claim match @phase {
     :positioning => @captured < @lines
     :waiting | :running =>
       @captured < @lines and will_be_steady(@carriage, @pace.level, @first_at + @captured * @pitch)
     :parking | :parked => @captured == @lines
-    :failed(_) => true
+    :braking | :held | :failed(_) => true
   }
 
 // Whether a carriage that runs forward from here, speeding up to `level`, is steady by `line_at`.
@@ -58,7 +60,8 @@ spec fn will_be_steady(carriage: Carriage, level: Int, line_at: Int) -> Bool {
     and steps_at_level > motor.settle_steps
 }
 
-// The lines that are left, and a limit on the turns until the next one, or until it's parked.
+// The lines that are left, and a limit on the turns until the next one, or until it's parked or
+// held.
 pub spec fn Sweep.work_left(self) -> (Int, Int) {
   line_at = @first_at + @captured * @pitch
   approach = run_up(@carriage.motor, @pace.level)
@@ -67,11 +70,14 @@ pub spec fn Sweep.work_left(self) -> (Int, Int) {
     :waiting => line_at - @carriage.position + 1
     :running => line_at - @carriage.position
     :parking => @carriage.moves_to(0) + 1
-    :parked | :failed(_) => 0
+    :braking => @carriage.level + 1
+    :parked | :held | :failed(_) => 0
   }
 
   (@lines - @captured, turns)
 }
+
+pub spec fn Sweep.is_on_hold(self) -> Bool { @phase is :braking | :held }
 
 // Whether the latest capture was made at this position.
 pub spec fn was_captured_at(position: Int) -> Bool {
@@ -113,11 +119,12 @@ pub fn Sweep.advance(edit self, room: Room) -> Bool fails Fault {
   claim if room == :full and succeeds { not result }
 
   // With plenty of room, every turn gets closer to the end.
-  claim if succeeds and room == :plenty and old @phase != :parked {
+  claim if succeeds and room == :plenty and old @phase is not (:parked | :held) {
     @work_left() < (old self).work_left()
   }
 
   claim if succeeds { Device.step never failed _ }
+  claim if succeeds { @is_on_hold() == (old self).is_on_hold() }
   claim if fails and old @phase is not :failed(_) { @carriage.level == 0 or Device.step failed _ }
   claim @first_at == old @first_at and @pitch == old @pitch and @lines == old @lines
   claim @carriage.motor == old @carriage.motor
@@ -127,6 +134,16 @@ pub fn Sweep.advance(edit self, room: Room) -> Bool fails Fault {
     @phase = :failed(fault)
     fail fault
   }
+}
+
+pub fn Sweep.hold(edit self) {
+  if @phase is :parked | :failed(_) { return }
+  @phase = if @carriage.level == 0 { :held } else { :braking }
+}
+
+pub fn Sweep.resume(edit self) {
+  if @phase is not (:braking | :held) { return }
+  @phase = if @captured < @lines { :positioning } else { :parking }
 }
 
 // Cuts the sweep short at the lines that it has, and returns once the carriage is home.
@@ -155,7 +172,11 @@ fn Sweep.follow_phase(edit self, room: Room) -> Bool fails Fault {
       @carriage.step_toward(0)
       if @carriage.rests_at(0) { @phase = :parked }
     }
-    :parked => @carriage.rest()
+    :braking => {
+      @carriage.slow_down()
+      if @carriage.level == 0 { @phase = :held }
+    }
+    :parked | :held => @carriage.rest()
     :failed(fault) => fail fault
   }
 
