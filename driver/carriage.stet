@@ -5,11 +5,20 @@ import ../device { Device, Direction, Fault, Motor }
 import ./motion { Motion, Move, motion_after }
 import ./ramp { Level }
 
+// How far the search for home has got. It creeps backward onto the switch and then forward off it,
+// so positions don't depend on how much slack the gears really have.
+type Homing =
+  | settling  // The motor may have only just stopped, and has to rest before it reverses.
+  | creeping(direction: Direction, steps_left: Size)
+  | found
+
 pub type Carriage {
   pub readonly motor: Motor,
 
   // The motor's steps from home. The carriage itself is only there once the slack is taken up.
+  // Until home is found, this is only the least that they can be.
   pub readonly position: Int,
+  homing: Homing,
 
   // The ramp level of the latest step, or 0 at rest.
   pub readonly level: Size,
@@ -23,15 +32,17 @@ pub type Carriage {
   moves: ProofOnly<List<Move>> = proof_only([]),
 }
   // There's always enough rail left to stop on.
-  claim 0 <= @position <= @motor.travel
-  claim if @direction == :forward {
-    @position + @level - 1 <= @motor.travel
-  } else {
-    @position >= @level - 1
-  }
+  claim @is_lost() or 0 <= @position <= @motor.travel
+  claim @is_lost()
+    or if @direction == :forward {
+      @position + @level - 1 <= @motor.travel
+    } else {
+      @position >= @level - 1
+    }
 
   // The counts are true of any gears that are no looser than their datasheet.
-  claim every slack in 0..=@motor.slack { @accounts_for(motion_after(@moves, slack), slack) }
+  claim @is_lost()
+    or every slack in 0..=@motor.slack { @accounts_for(motion_after(@moves, slack), slack) }
 
 spec fn Carriage.accounts_for(self, real: Motion, slack: Int) -> Bool {
   0 <= real.position <= @motor.travel
@@ -51,8 +62,7 @@ spec fn Carriage.can_step(self, direction: Direction, speed: Int) -> Bool {
     }
 }
 
-// Finds the home switch from wherever the carriage was left. It ends by creeping forward off the
-// switch, so positions don't depend on how much slack the gears really have.
+// Finds the home switch from wherever the carriage was left.
 pub fn Carriage.home(motor: Motor) -> Carriage fails Fault {
   claim before Device.step(_, speed) { speed == motor.start_speed }
   claim if succeeds { Device.step never failed _ }
@@ -60,22 +70,61 @@ pub fn Carriage.home(motor: Motor) -> Carriage fails Fault {
   // Whatever the switch says, it goes no further forward than home could be.
   claim Device.step(:forward).calls.size <= motor.behind_home + motor.slack + 1
 
-  Device.rest()
-  creep_past_switch(motor, :backward, motor.travel)
-  creep_past_switch(motor, :forward, motor.behind_home)
-  Carriage { motor, position: 0, level: 0, direction: :forward }
-}
-
-// `rail` is the furthest that the carriage can be from home, on the side that it starts from.
-fn creep_past_switch(motor: Motor, direction: Direction, rail: Size) fails Fault {
-  var steps_left = rail + motor.slack + 1
-  while not is_past_switch(direction) and steps_left > 0 {
-    Device.step(direction, motor.start_speed)
-    steps_left -= 1
+  var carriage = Carriage {
+    motor,
+    position: -motor.behind_home - motor.slack,
+    level: 0,
+    direction: :forward,
+    homing: :settling,
   }
 
-  Device.rest()
-  if not is_past_switch(direction) { fail Fault.home_not_found }
+  carriage.find_home()
+  carriage
+}
+
+// Whether the count may be wrong, because home has yet to be found.
+pub fn Carriage.is_lost(self) -> Bool { @homing != :found }
+
+pub fn Carriage.find_home(edit self) fails Fault {
+  while @is_lost() { @seek_home() }
+}
+
+// Makes one move toward finding home. The carriage may be braked between any two.
+pub fn Carriage.seek_home(edit self) fails Fault {
+  match @homing {
+    :settling => {
+      @rest()
+      @homing = :creeping(:backward, creep_limit(@motor, :backward))
+    }
+    :creeping(direction, steps_left) => if not is_past_switch(direction) and steps_left > 0 {
+      @step(direction, 1)
+      @homing = :creeping(direction, steps_left - 1)
+    } else {
+      @end_creep(direction)
+    }
+    :found => {}
+  }
+}
+
+fn Carriage.end_creep(edit self, direction: Direction) fails Fault {
+  proved require @homing is :creeping(_, _)
+
+  @rest()
+  if not is_past_switch(direction) {
+    @homing = :settling
+    fail Fault.home_not_found
+  }
+
+  match direction {
+    :backward => @homing = :creeping(:forward, creep_limit(@motor, :forward))
+    :forward => self = Carriage { motor: @motor, position: 0, level: 0, direction, homing: :found }
+  }
+}
+
+// The most steps that it can take to get past the switch, from anywhere on the other side of it.
+fn creep_limit(motor: Motor, direction: Direction) -> Size {
+  rail = if direction == :backward { motor.travel } else { motor.behind_home }
+  rail + motor.slack + 1
 }
 
 fn is_past_switch(direction: Direction) -> Bool {
@@ -170,7 +219,9 @@ fn Carriage.step(edit self, direction: Direction, level: Level) fails Fault {
   // The motor never skips a level of the ramp, reverses while it's turning, or runs out of rail.
   proved require @level - 1 <= level <= @level + 1
   proved require @level == 0 or direction == @direction
-  proved require if direction == :forward {
+  proved require if @homing is :creeping(way, _) {
+    direction == way and level == 1
+  } else if direction == :forward {
     @position + level <= @motor.travel
   } else {
     @position >= level

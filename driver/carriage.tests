@@ -123,3 +123,21 @@ test "after reversing, the run-up is just long enough" (slack: Slack) {
     expect Device.violations == []
   }
 }
+
+test "homing takes a step at most in each move, and braking doesn't renew its limits" {
+  is_stuck = each(false, true)
+  defect: Defect? = if is_stuck { :stuck_home_switch(true) } else { none }
+  with Device = scanner_with(Quirks { starts_at: 30, defect }) {
+    motor = small_scanner.motor
+    var carriage = Carriage { motor, position: 0, level: 0, direction: :forward, homing: :settling }
+    for _ in 0..100 {
+      steps = Device.steps
+      carriage.seek_home() catch :home_not_found { break }
+      carriage.brake()
+      expect Device.steps <= steps + 1
+    }
+
+    expect carriage.is_lost() == is_stuck and Device.violations == []
+    expect Device.position == if is_stuck { 30 + 2 + 12 + 1 } else { 0 }
+  }
+}
