@@ -8,7 +8,8 @@ import ./ramp { Level }
 // How far the search for home has got. It creeps backward onto the switch and then forward off it,
 // so positions don't depend on how much slack the gears really have.
 type Homing =
-  | settling  // The motor may have only just stopped, and has to rest before it reverses.
+  | settling     // The motor may have only just stopped, and has to rest before it reverses.
+  | approaching  // Going back at speed, as far as it's sure that there's rail.
   | creeping(direction: Direction, steps_left: Size)
   | found
 
@@ -94,6 +95,11 @@ pub fn Carriage.seek_home(edit self) fails Fault {
   match @homing {
     :settling => {
       @rest()
+      @homing = :approaching
+    }
+    :approaching => if @position > 0 or @level > 0 {
+      @step_toward(0)
+    } else {
       @homing = :creeping(:backward, creep_limit(@motor, :backward))
     }
     :creeping(direction, steps_left) => if not is_past_switch(direction) and steps_left > 0 {
@@ -238,13 +244,26 @@ fn Carriage.step(edit self, direction: Direction, level: Level) fails Fault {
   }
 
   proof if @level > 0 { ramp.next_level_is_in_reach(@motor, @level, level) }
-  Device.step(direction, ramp.speed_at(@motor, level))
+  Device.step(direction, ramp.speed_at(@motor, level)) catch fault {
+    @note_dead_stop()
+    fail fault
+  }
+
   @position += if direction == :forward { 1 } else { -1 }
   @forward_steps = if direction == :forward { @forward_steps + 1 } else { 0 }
   @steps_at_level = if level == @level { @steps_at_level + 1 } else { 1 }
   @direction = direction
   @level = level
   @moves = proof_only(@moves + [:step(direction, ramp.speed_at(@motor, level))])
+}
+
+// The carriage may have slipped either way. It can only go toward home from here, so the count
+// assumes the worst, which is the furthest backward.
+fn Carriage.note_dead_stop(edit self) {
+  @position -= @motor.max_slip
+  @homing = :settling
+  @level = 0
+  @steps_at_level = 0
 }
 
 pub fn Carriage.rest(edit self) {

@@ -141,3 +141,29 @@ test "homing takes a step at most in each move, and braking doesn't renew its li
     expect Device.position == if is_stuck { 30 + 2 + 12 + 1 } else { 0 }
   }
 }
+
+test "after slips, it goes at speed as far as is safe, and creeps only the rest" {
+  (slip, slips, slack) = (each(-10, 0, 10), each(1, 3), each(0, 12))
+  with Device = scanner_with(Quirks { slip, slack }) {
+    var carriage = Carriage.home(small_scanner.motor)
+    carriage.move_to(300)
+    for _ in 0..slips {
+      while Device.speed < 400 {
+        if carriage.is_lost() { carriage.seek_home() } else { carriage.step_toward(400) }
+      }
+
+      Device.pause(1s)
+      expect carriage.brake() fails :late
+    }
+
+    var slowed_at = 400
+    while carriage.is_lost() {
+      carriage.seek_home()
+      if Device.speed > 200 { slowed_at = Device.position }
+    }
+
+    // After the worst slips, with tight gears, the last step of braking ends exactly at home.
+    expect slowed_at == 1 + slack + slips * (10 + slip)
+    expect carriage.rests_at(0) and Device.position == 0 and Device.violations == []
+  }
+}
