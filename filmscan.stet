@@ -164,7 +164,7 @@ pub fn Scan.start(calibration: Calibration, settings: Settings = Settings {}) ->
 // wait, so call this again promptly, whether or not the computer is ready for a row.
 //
 // If the sensor fails, this takes as many steps as it needs to brake. After any fault, the finished
-// rows can still be taken, but every call of this fails again.
+// rows can still be taken, but every call of this fails again until the scan is resumed.
 pub fn Scan.advance(edit self) fails Fault uses Device {
   // Nothing gets around the rules that the sweep and the carriage prove.
   claim never uses Device.capture except [Sweep.advance]
@@ -181,8 +181,10 @@ pub fn Scan.advance(edit self) fails Fault uses Device {
   // There's no second step, except to brake after the sensor has failed.
   claim before Device.step(_, _) { Device.step never called or Device.capture failed _ }
 
-  // The carriage's position counts exactly the steps that the motor took.
-  claim if succeeds {
+  // The carriage's position counts exactly the steps that the motor took, until it finds home
+  // again.
+  spec was_homing = (old self).phase() == :homing
+  claim if succeeds and (not was_homing or @phase() == :homing) {
     @sweep.carriage.position - old @sweep.carriage.position
       == Device.step(:forward).calls.size - Device.step(:backward).calls.size
   }
@@ -202,9 +204,13 @@ pub fn Scan.advance(edit self) fails Fault uses Device {
       }
   }
 
-  // Only a fault of the hardware ends a scan, and then it's for good.
+  // Only a fault of the hardware ends a scan, and it stays that way until it's resumed.
   spec had_failed = (old self).phase() is :failed(_)
-  claim fails == (had_failed or Device.step failed _ or Device.capture failed _)
+  claim fails
+    == (had_failed
+      or Device.step failed _
+      or Device.capture failed _
+      or (was_homing and @phase() == :failed(:home_not_found)))
   claim fails == (@phase() is :failed(_))
   claim if had_failed { Device.step never called and Device.capture never called }
 
@@ -260,11 +266,13 @@ pub fn Scan.hold(edit self) uses nothing {
   @sweep.hold()
 }
 
-// Has `advance` carry on with a scan that's held or is braking for a hold.
+// Has `advance` carry on with a scan that's held, is braking for a hold or has failed, and
+// otherwise does nothing. After a late step or a jam, the carriage may have slipped, so it finds
+// home first.
 pub fn Scan.resume(edit self) uses nothing {
   claim @has_same_progress(old self)
-  claim @phase() is not (:braking | :held)
-  claim (old self).phase() is :braking | :held or @phase() == (old self).phase()
+  claim @phase() is not (:braking | :held | :failed(_))
+  claim (old self).phase() is :braking | :held | :failed(_) or @phase() == (old self).phase()
 
   @sweep.resume()
 }
@@ -306,7 +314,8 @@ pub fn Scan.take_row<E>(edit self, receive: fn(Row) fails E) -> Bool fails E use
 fn hand_over<E>(row: Row, receive: fn(Row) fails E) fails E { receive(row) }
 
 // Gives up whatever is left of the scan, and returns once the carriage has braked and gone home.
-// The device is then free, even if this fails.
+// The device is then free, even if this fails. A scan that has failed only goes home if it has been
+// resumed.
 pub fn Scan.cancel(take self) fails Fault uses Device {
   claim never uses Device.capture
   claim never uses Device.step except [Carriage.step]

@@ -818,3 +818,125 @@ test "a scan that's at rest is held at once, unless it's parked" {
     })
   }
 }
+
+test "a scan that's late after 5,000 rows is resumed and done in under 50 seconds, however it slips" {
+  whole = undisturbed_slide()
+  with Device = Simulator(confetti, quirks: Quirks { slip: each(0, 40, -40) }) {
+    var scan = Scan.start(calibration_for(slide_scanner)), picture = scan.take_rows(5000)
+    Device.pause(20ms)
+    for _ in 0..2 { expect scan.advance() fails :late }
+    scan.resume()
+    while not scan.is_done() {
+      steps = Device.steps
+      expect scan.advance() succeeds
+      expect Device.steps <= steps + 1
+      _ = scan.take_row_into(edit picture)
+    }
+
+    expect picture == whole and Device.captures == 5686 and scan.stops() == 0
+    expect Device.elapsed < 50s and Device.violations == []
+    scan.cancel()
+  }
+}
+
+test "slips add up on the way to find home, and a hold doesn't forget them" {
+  whole = undisturbed_slide()
+  with Device = Simulator(confetti, quirks: Quirks { slip: -40 }) {
+    var scan = Scan.start(calibration_for(slide_scanner)), picture = scan.take_rows(3000)
+    for _ in 0..4 {
+      Device.pause(20ms)
+      expect scan.advance() fails :late
+      scan.resume()
+      steps = Device.steps
+      while Device.steps < steps + 200 { expect scan.advance() succeeds }
+    }
+
+    scan.hold_until_held()
+    Device.pause(10s)
+    scan.resume()
+    expect picture + scan.take_rest() == whole
+    expect Device.captures == 5686 and Device.violations == []
+    scan.cancel()
+  }
+}
+
+test "a scan that's resumed after a sensor failure doesn't go home first" {
+  whole = undisturbed_slide()
+  with Device = Simulator(confetti, quirks: Quirks { defect: :sensor_failure(1000) }) {
+    var scan = Scan.start(calibration_for(slide_scanner)), picture = scan.take_rows(984)
+    expect scan.finish() fails :sensor_failed
+    scan.resume()
+    while Device.captures < 5687 {
+      expect scan.advance() succeeds
+      expect Device.position >= 4400
+      _ = scan.take_row_into(edit picture)
+    }
+
+    expect picture + scan.take_rest() == whole
+    expect Device.captures == 5687 and Device.violations == []
+    scan.cancel()
+  }
+}
+
+test "a scan that jams on its way home just finds home and parks when it's resumed" {
+  whole = undisturbed_slide()
+  with Device = Simulator(confetti, quirks: Quirks { slip: 40, defect: :jam(30_000) }) {
+    var scan = Scan.start(calibration_for(slide_scanner))
+    expect scan.take_rows(5670) == whole
+    expect scan.finish() fails :jammed
+    expect not scan.is_done()
+
+    scan.resume()
+    expect scan.take_rest() == [] and Device.captures == 5686
+    expect Device.speed == 0 and 0 <= Device.position <= 24
+    expect scan.cancel() succeeds
+    expect Device.violations == []
+  }
+}
+
+test "canceling a jammed scan takes the carriage home only if it's resumed first" {
+  with Device = Simulator(confetti, quirks: Quirks { slip: -40, defect: :jam(10_000) }) {
+    var scan = Scan.start(calibration_for(slide_scanner))
+    expect scan.finish() fails :jammed
+    captures = Device.captures
+    scan.hold()
+    expect scan.phase() == :failed(:jammed)
+
+    if each(true, false) {
+      scan.resume()
+      expect scan.cancel() succeeds
+      expect 0 <= Device.position <= 24
+    } else {
+      expect scan.cancel() fails :jammed
+      expect Device.steps == 10_001
+    }
+
+    expect Device.captures == captures and Device.speed == 0
+    expect Device.violations == [] and Device.reserve()
+  }
+}
+
+test "a resume may be needless, come before the carriage rests, or clear both a hold and a fault" {
+  whole = undisturbed_slide()
+  with Device = Simulator(confetti) {
+    var scan = Scan.start(calibration_for(slide_scanner)), picture = scan.take_rows(100)
+    scan.resume()
+    expect scan.phase() == :running
+
+    picture += scan.take_rows(100)
+    scan.hold()
+    for _ in 0..10 { expect scan.advance() succeeds }
+    expect scan.phase() == :braking
+    scan.resume()
+
+    picture += scan.take_rows(100)
+    scan.hold()
+    Device.pause(20ms)
+    expect scan.advance() fails :late
+    scan.resume()
+
+    expect picture + scan.take_rest() == whole
+    expect Device.captures == 5686 and scan.stops() == 0 and Device.violations == []
+    scan.cancel()
+  }
+}

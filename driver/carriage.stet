@@ -87,7 +87,32 @@ pub fn Carriage.home(motor: Motor) -> Carriage fails Fault {
 pub fn Carriage.is_lost(self) -> Bool { @homing != :found }
 
 pub fn Carriage.find_home(edit self) fails Fault {
-  while @is_lost() { @seek_home() }
+  while @is_lost() {
+    decreases @moves_to_find_home()
+
+    @seek_home()
+  }
+}
+
+pub fn Carriage.go_home(edit self) fails Fault {
+  @find_home()
+  @move_to(0)
+}
+
+// A limit on the calls of `seek_home` that are still to come.
+pub spec fn Carriage.moves_to_find_home(self) -> Int {
+  claim result >= 0
+
+  leaving = creep_limit(@motor, :forward) + 1
+  both_creeps = creep_limit(@motor, :backward) + 1 + leaving
+  approach = if @position > 0 or @level > 0 { @moves_to(0) } else { 0 }
+  match @homing {
+    :settling => 2 + approach + both_creeps
+    :approaching => 1 + approach + both_creeps
+    :creeping(:backward, steps_left) => steps_left + 1 + leaving
+    :creeping(:forward, steps_left) => steps_left + 1
+    :found => 0
+  }
 }
 
 // Makes one move toward finding home. The carriage may be braked between any two.

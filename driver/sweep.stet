@@ -20,6 +20,7 @@ pub type Phase =
   | parked
   | braking  // Coming to rest for a hold.
   | held     // At rest wherever that ended, until it's resumed.
+  | homing   // Finding home again, since the carriage may have slipped.
   | failed(Fault)
 
 pub type Sweep {
@@ -36,11 +37,15 @@ pub type Sweep {
   claim @first_at + (@lines - 1) * @pitch + @pace.level - 1 <= @carriage.motor.travel
   claim if @phase is :waiting | :parked | :held { @carriage.level == 0 }
   claim if @phase == :parked { @carriage.position == 0 }
+
+  // A carriage that may have slipped does nothing but brake or find home.
+  claim if @carriage.is_lost() { @phase is :homing | :braking | :held | :failed(_) }
   claim match @phase {
     :positioning => @captured < @lines
     :waiting | :running =>
       @captured < @lines and will_be_steady(@carriage, @pace.level, @first_at + @captured * @pitch)
     :parking | :parked => @captured == @lines
+    :homing => @carriage.is_lost()
     :braking | :held | :failed(_) => true
   }
 
@@ -71,6 +76,7 @@ pub spec fn Sweep.work_left(self) -> (Int, Int) {
     :running => line_at - @carriage.position
     :parking => @carriage.moves_to(0) + 1
     :braking => @carriage.level + 1
+    :homing => @carriage.moves_to_find_home() + line_at + 3
     :parked | :held | :failed(_) => 0
   }
 
@@ -129,11 +135,7 @@ pub fn Sweep.advance(edit self, room: Room) -> Bool fails Fault {
   claim @first_at == old @first_at and @pitch == old @pitch and @lines == old @lines
   claim @carriage.motor == old @carriage.motor
 
-  // A fault is final. The motor may have lost steps, so going on could leave a seam.
-  @follow_phase(room) catch fault {
-    @phase = :failed(fault)
-    fail fault
-  }
+  @follow_phase(room)
 }
 
 pub fn Sweep.hold(edit self) {
@@ -142,8 +144,12 @@ pub fn Sweep.hold(edit self) {
 }
 
 pub fn Sweep.resume(edit self) {
-  if @phase is not (:braking | :held) { return }
-  @phase = if @captured < @lines { :positioning } else { :parking }
+  if @phase is :braking | :held | :failed(_) { @phase = next_leg(@carriage, @lines - @captured) }
+}
+
+// How to carry on from anywhere. A line that's left is approached just as it is after a stop.
+fn next_leg(carriage: Carriage, lines_left: Int) -> Phase {
+  if carriage.is_lost() { :homing } else if lines_left > 0 { :positioning } else { :parking }
 }
 
 // Cuts the sweep short at the lines that it has, and returns once the carriage is home.
@@ -151,9 +157,12 @@ pub fn Sweep.cancel(edit self) fails Fault {
   claim if succeeds { @phase == :parked }
 
   if @phase is :failed(fault) { fail fault }
+  @carriage.go_home() catch fault {
+    @phase = :failed(fault)
+    fail fault
+  }
+
   @lines = @captured
-  @phase = :parking
-  @carriage.move_to(0)
   @phase = :parked
 }
 
@@ -176,8 +185,15 @@ fn Sweep.follow_phase(edit self, room: Room) -> Bool fails Fault {
       @carriage.slow_down()
       if @carriage.level == 0 { @phase = :held }
     }
+    :homing => {
+      @carriage.seek_home()
+      @phase = next_leg(@carriage, @lines - @captured)
+    }
     :parked | :held => @carriage.rest()
     :failed(fault) => fail fault
+  } catch fault {
+    @phase = :failed(fault)
+    fail fault
   }
 
   false
@@ -190,7 +206,11 @@ fn Sweep.run(edit self, room: Room) -> Bool fails Fault {
   claim if succeeds and result { was_captured_at(old @first_at + old @captured * old @pitch) }
 
   line_at = @next_line_at()
-  @carriage.run_forward(@pace.level)
+  @carriage.run_forward(@pace.level) catch fault {
+    @phase = :failed(fault)
+    fail fault
+  }
+
   if @carriage.position < line_at { return false }
   if room == :full {
     @pace.note_stop(@captured)
