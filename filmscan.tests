@@ -940,3 +940,164 @@ test "a resume may be needless, come before the carriage rests, or clear both a 
     scan.cancel()
   }
 }
+
+type Event = hold | resume | go_away | fail_next_capture | stop_reading | read_again
+type Wait = Int where 0 <= it <= 400
+
+// Has each event happen after its number of turns, and then resumes, and finishes or cancels. It
+// checks the rules of holds and faults at every turn, by what the simulator saw.
+fn scan_through(
+  events: [(Wait, Event)],
+  sheet: Datasheet,
+  quirks: Quirks,
+  cancels: Bool = false,
+) -> Picture {
+  with Device = Simulator(confetti, sheet, quirks) {
+    var scan = Scan.start(calibration_for(sheet), Settings { buffer_rows: 2 })
+    var picture: Picture = []
+    var is_reading = true, is_on_hold = false, must_find_home = false
+    for (wait, event) in events {
+      for _ in 0..wait {
+        (phase, steps, captures) = (scan.phase(), Device.steps, Device.captures)
+        (position, speed) = (Device.position, Device.speed)
+        scan.advance() catch fault {
+          expect Device.speed == 0
+          if fault is :late | :jammed { must_find_home = true }
+        }
+
+        if is_on_hold or must_find_home { expect Device.captures == captures }
+        if is_on_hold { expect Device.speed < speed or Device.steps == steps }
+        if phase is :held | :failed(_) { expect scan.phase() == phase and Device.steps == steps }
+        if scan.phase() == :held { expect is_on_hold and Device.speed == 0 }
+        if position == -1 and Device.position == 0 and Device.speed > 0 { must_find_home = false }
+        expect must_find_home or Device.position >= 0
+        if is_reading { _ = scan.take_row_into(edit picture) }
+      }
+
+      match event {
+        :hold => {
+          scan.hold()
+          is_on_hold = true
+        }
+        :resume => {
+          scan.resume()
+          is_on_hold = false
+        }
+        :go_away => Device.pause(1s)
+        :fail_next_capture => Device.capture.answer_next(Fault.sensor_failed)
+        :stop_reading => is_reading = false
+        :read_again => is_reading = true
+      }
+    }
+
+    scan.resume()
+    while not (cancels or scan.is_done()) {
+      scan.advance() catch _ { scan.resume() }
+      _ = scan.take_row_into(edit picture)
+    }
+
+    // A pause or the jam may still be to come, and a cancel can't be resumed.
+    var is_home = true
+    scan.cancel() catch fault {
+      expect cancels and fault is :late | :jammed and Device.step failed fault
+      is_home = false
+    }
+
+    if is_home { expect 0 <= Device.position <= sheet.motor.slack }
+    if not cancels {
+      expect Device.captures == sheet.film_lines + 2 * sheet.row_gap
+    }
+
+    expect Device.speed == 0 and Device.violations == []
+    picture
+  }
+}
+
+test "on any scanner, no mix of holds, faults, slips and resumes changes the picture" (
+  design: Design,
+  events: List<(Medium, Event)>,
+  slip: Medium,
+  jam_at: Wait,
+  cancels: Bool,
+) {
+  sheet = design.sheet()
+  whole = scan_confetti(sheet: sheet)
+  slack = max(design.slack - design.tightness, 0)
+  quirks = Quirks {
+    slack,
+    slip: each(
+      -design.max_slip,
+      design.max_slip,
+      slip % (2 * design.max_slip + 1) - design.max_slip,
+    ),
+    defect: :jam(2 * (slack + 1) + jam_at),  // This is after the first homing.
+  }
+
+  picture = scan_through(events.map(((wait, event)) => (Wait(wait), event)), sheet, quirks, cancels)
+  expect picture == if cancels { whole[..picture.size] } else { whole[..] }
+}
+
+test "a scan can be held or be late at any turn, even while it's finding home" {
+  sheet = Datasheet { ..small_scanner, film_lines: 4 }
+  whole = scan_confetti(sheet: sheet)
+  quirks = Quirks { slip: each(-10, 10) }
+  start: List<(Wait, Event)> = each([], [(0, :stop_reading)], [(60, :go_away), (1, :resume)])
+  event = each(Event.hold, :go_away)
+  for turn in 0..400 {
+    expect scan_through(start + [(turn, event), (12, :resume), (400, :read_again)], sheet, quirks)
+      == whole
+  }
+}
+
+test "a scan that can't find home gets no nearer to the far end, however often it's resumed" {
+  whole = scan_confetti()
+  with Device = Simulator(confetti, small_scanner, Quirks { slip: 10, defect: :jam(200) }) {
+    var scan = Scan.start(calibration_for(small_scanner), Settings { buffer_rows: 120 })
+    expect scan.take_turns(200, reads: false) fails :jammed
+    for _ in 0..50 {
+      scan.resume()
+      with Device = (StuckSwitch { is_pressed: true }) {
+        expect scan.take_turns(700, reads: false) fails :home_not_found
+      }
+
+      // It went back to the 20 steps that it can't be sure of, and then forward by homing's limit.
+      expect Device.position == 20 + (2 + 12 + 1) and Device.speed == 0
+    }
+
+    scan.resume()
+    expect scan.take_rest() == whole and Device.violations == []
+    scan.cancel()
+  }
+}
+
+test "if the switch never presses, a resumed scan meets the end of the rail at the start speed" {
+  with Device = Simulator(confetti, small_scanner, Quirks { slip: -10, defect: :jam(200) }) {
+    var scan = Scan.start(calibration_for(small_scanner))
+    expect scan.finish() fails :jammed
+    scan.resume()
+    with Device = (StuckSwitch { is_pressed: false }) { expect scan.cancel() fails :jammed }
+    expect Device.step.calls.last()?.args.speed == 200 and Device.violations == [:hit_end_of_rail]
+  }
+}
+
+type StuckSwitch { is_pressed: Bool }
+
+StuckSwitch is Device {
+  forward datasheet, serial_number, reserve, release, step, rest, capture, read_out
+
+  fn is_behind_home(self) -> Bool { @is_pressed }
+}
+
+test "a jam while braking after a sensor failure still sends the scan home" {
+  whole = scan_confetti()
+  with Device = Simulator(confetti, small_scanner, Quirks { slip: 10, defect: :jam(26 + 103) }) {
+    var scan = Scan.start(calibration_for(small_scanner))
+    Device.capture.answer_next(Fault.sensor_failed)
+    expect scan.finish() fails :jammed
+    expect Device.capture failed :sensor_failed
+    scan.resume()
+    expect scan.phase() == :homing
+    expect scan.take_rest() == whole and Device.violations == []
+    scan.cancel()
+  }
+}
