@@ -212,6 +212,7 @@ pub fn Scan.advance(edit self) fails Fault uses Device {
       or Device.capture failed _
       or (was_homing and @phase() == :failed(:home_not_found)))
   claim fails == (@phase() is :failed(_))
+  claim if had_failed { @phase() == (old self).phase() }
   claim if had_failed { Device.step never called and Device.capture never called }
 
   // Nothing is captured after a step that was late or jammed, and the caller is told which.
@@ -219,21 +220,16 @@ pub fn Scan.advance(edit self) fails Fault uses Device {
   claim every Device.step(_, _) failed fault { @phase() == :failed(fault) }
   claim if fails Fault(fault) { @phase() == :failed(fault) }
 
+  // Nor is anything captured by later calls, until home has been found again.
+  claim if Device.step failed _ { @sweep.carriage.is_lost() }
+  claim if (old @sweep.carriage).is_lost() { Device.capture never called }
+
   // If the sensor fails, the carriage brakes to rest. A step that fails has stopped it anyway.
   claim if fails and not had_failed { @sweep.carriage.level == 0 or Device.step failed _ }
 
-  // Only the caller starts or ends a hold. During one, the carriage brakes and then stays at rest.
-  spec was_on_hold = (old @sweep).is_on_hold()
-  claim if succeeds { @sweep.is_on_hold() == was_on_hold }
-  claim if was_on_hold {
-    Device.capture never called and @sweep.pace == old @sweep.pace
-  }
-
-  claim if was_on_hold and succeeds {
-    @sweep.carriage.level == max(old @sweep.carriage.level - 1, 0)
-      and (@phase() == :held) == (@sweep.carriage.level == 0)
-  }
-
+  // Only the caller starts or ends a hold. It captures nothing, and once it's held, moves nothing.
+  claim if succeeds { @sweep.is_on_hold() == (old @sweep).is_on_hold() }
+  claim if (old @sweep).is_on_hold() { Device.capture never called }
   claim if (old self).phase() == :held { Device.step never called and @phase() == :held }
 
   // Once the computer has caught up, every turn gets closer to the end.
@@ -272,6 +268,7 @@ pub fn Scan.hold(edit self) uses nothing {
 pub fn Scan.resume(edit self) uses nothing {
   claim @has_same_progress(old self)
   claim @phase() is not (:braking | :held | :failed(_))
+  claim (@phase() == :homing) == @sweep.carriage.is_lost()
   claim (old self).phase() is :braking | :held | :failed(_) or @phase() == (old self).phase()
 
   @sweep.resume()
@@ -347,7 +344,9 @@ pub fn Scan.cancel(take self) fails Fault uses Device {
   Device.release()
 }
 
-spec fn is_home(carriage: Carriage) -> Bool { carriage.position == 0 and carriage.level == 0 }
+spec fn is_home(carriage: Carriage) -> Bool {
+  not carriage.is_lost() and carriage.position == 0 and carriage.level == 0
+}
 
 // Whether the carriage is back home, and every row has been taken.
 pub fn Scan.is_done(self) -> Bool {

@@ -46,6 +46,20 @@ pub fn canceling_ends(take scan: Scan) fails Fault uses Device {
   scan.cancel()
 }
 
+// Wherever a scan is, advancing it after a hold brings it to rest, and captures nothing.
+pub fn holding_ends(edit scan: Scan) fails Fault uses Device {
+  claim terminates
+  claim Device.capture never called
+
+  scan.hold()
+  while scan.phase() is not (:held | :parked) {
+    decreases (scan.work_left().0, scan.work_left().1)
+    invariant scan.phase() is :braking | :held | :parked | :failed(_)
+
+    scan.advance()
+  }
+}
+
 // However far behind the computer has been, once it resumes and keeps asking, it gets every row.
 pub fn scanning_ends(edit scan: Scan) fails Fault uses Device {
   claim terminates

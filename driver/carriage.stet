@@ -32,25 +32,51 @@ pub type Carriage {
   // All that the motor has been asked to do since homing.
   moves: ProofOnly<List<Move>> = proof_only([]),
 }
-  // There's always enough rail left to stop on.
-  claim @is_lost() or 0 <= @position <= @motor.travel
-  claim @is_lost()
-    or if @direction == :forward {
-      @position + @level - 1 <= @motor.travel
-    } else {
-      @position >= @level - 1
-    }
+  claim @level <= ramp.top_level(@motor)
 
-  // The counts are true of any gears that are no looser than their datasheet.
-  claim @is_lost()
-    or every slack in 0..=@motor.slack { @accounts_for(motion_after(@moves, slack), slack) }
+  // There's always enough rail left to stop on. A creep can stop at once.
+  claim match @homing {
+    :settling => @level == 0
+    :approaching => @level == 0 or (@direction == :backward and @position >= @level - 1)
+    :creeping(direction, _) => @level == 0 or (@direction == direction and @level == 1)
+    :found => 0 <= @position <= @motor.travel and @rail_ahead(@direction) >= @level - 1
+  }
+
+  // The counts are true of any gears and any slips that are within the datasheet.
+  claim @has_true_counts()
+
+spec fn Carriage.has_true_counts(self) -> Bool {
+  opaque
+
+  every slack in 0..=@motor.slack {
+    every slips: List<Int> { @accounts_for(motion_after(@moves, slack, slips), slack) }
+  }
+}
+
+spec fn Carriage.rail_ahead(self, direction: Direction) -> Int {
+  if direction == :forward { @motor.travel - @position } else { @position }
+}
 
 spec fn Carriage.accounts_for(self, real: Motion, slack: Int) -> Bool {
-  0 <= real.position <= @motor.travel
-    and real.position == @position + real.play
+  real.position >= @position + real.play
+    and (@is_lost() or (real.position == @position + real.play and real.position <= @motor.travel))
     and 0 <= real.play <= max(slack - @forward_steps, 0)
     and real.speed == (if @level == 0 { 0 } else { ramp.speed_at(@motor, @level) })
     and real.steady_steps >= max(min(@forward_steps - slack, @steps_at_level), 0) - 1
+}
+
+// Whether this step can't run the real carriage into the end of the rail, however it has slipped.
+spec fn Carriage.has_rail_for(self, direction: Direction) -> Bool {
+  every slack in 0..=@motor.slack {
+    every slips: List<Int> {
+      real = motion_after(@moves, slack, slips)
+      if direction == :backward {
+        real.position > 0
+      } else {
+        real.play > 0 or real.position < @motor.travel
+      }
+    }
+  }
 }
 
 // Whether the datasheet lets the motor take this step next.
@@ -71,6 +97,7 @@ pub fn Carriage.home(motor: Motor) -> Carriage fails Fault {
   // Whatever the switch says, it goes no further forward than home could be.
   claim Device.step(:forward).calls.size <= motor.behind_home + motor.slack + 1
 
+  // It could be at the very back of the rail, so it has to creep all the way.
   var carriage = Carriage {
     motor,
     position: -motor.behind_home - motor.slack,
@@ -79,23 +106,40 @@ pub fn Carriage.home(motor: Motor) -> Carriage fails Fault {
     homing: :settling,
   }
 
-  carriage.find_home()
+  while carriage.is_lost() {
+    decreases carriage.moves_to_find_home()
+    invariant carriage.motor == motor and Device.step never failed _
+    invariant Device.step(:forward).calls.size + carriage.forward_steps_left()
+      <= creep_limit(motor, :forward)
+    invariant if carriage.homing is :settling | :approaching {
+      carriage.position <= 0 and carriage.level == 0
+    }
+
+    invariant carriage.is_lost() or carriage.rests_at(0)
+
+    carriage.seek_home()
+  }
+
   carriage
 }
 
 // Whether the count may be wrong, because home has yet to be found.
 pub fn Carriage.is_lost(self) -> Bool { @homing != :found }
 
-pub fn Carriage.find_home(edit self) fails Fault {
+// Returns once the motor is at rest at home, which it finds first if it has to.
+pub fn Carriage.go_home(edit self) fails Fault {
+  claim @motor == old @motor
+  claim if succeeds { not @is_lost() and @rests_at(0) }
+  claim if succeeds { Device.step never failed _ }
+
   while @is_lost() {
     decreases @moves_to_find_home()
+    invariant Device.step never failed _
+    invariant @motor == old @motor
 
     @seek_home()
   }
-}
 
-pub fn Carriage.go_home(edit self) fails Fault {
-  @find_home()
   @move_to(0)
 }
 
@@ -115,8 +159,52 @@ pub spec fn Carriage.moves_to_find_home(self) -> Int {
   }
 }
 
+spec fn Carriage.forward_steps_left(self) -> Int {
+  match @homing {
+    :creeping(:forward, steps_left) => steps_left
+    :found => 0
+    else => creep_limit(@motor, :forward)
+  }
+}
+
 // Makes one move toward finding home. The carriage may be braked between any two.
 pub fn Carriage.seek_home(edit self) fails Fault {
+  claim if succeeds and (old self).is_lost() {
+    @moves_to_find_home() < (old self).moves_to_find_home()
+  }
+
+  claim @motor == old @motor
+  claim Device.step.calls.size <= 1
+  claim if succeeds and @is_lost() {
+    @position - old @position
+      == Device.step(:forward).calls.size - Device.step(:backward).calls.size
+  }
+
+  claim every Device.step(_, _) failed fault { fails Fault(given) and given == fault }
+  claim if fails Fault(fault) {
+    @homing == :settling and (Device.step failed _ or fault == :home_not_found)
+  }
+
+  // Its forward steps count against homing's limit, which only a fault renews.
+  claim Device.step(:forward).calls.size + (if succeeds { @forward_steps_left() } else { 0 })
+    <= (old self).forward_steps_left()
+
+  // A creep only steps toward home, from the side that the switch has just said that it's on.
+  claim before Device.step(way, speed) {
+    if old @homing is :creeping(_, _) {
+      speed == old @motor.start_speed and switch_said(way == :forward)
+    }
+  }
+
+  // Home is only found by creeping onto the switch and then off it, with no dead stop in between.
+  claim if @homing is :creeping(:forward, _) {
+    old @homing is :creeping(_, _) and switch_said(is_pressed: true)
+  }
+
+  claim if (old self).is_lost() and not @is_lost() {
+    old @homing is :creeping(:forward, _) and switch_said(is_pressed: false) and @rests_at(0)
+  }
+
   match @homing {
     :settling => {
       @rest()
@@ -136,6 +224,8 @@ pub fn Carriage.seek_home(edit self) fails Fault {
     :found => {}
   }
 }
+
+spec fn switch_said(is_pressed: Bool) -> Bool { last Device.is_behind_home returned is_pressed }
 
 fn Carriage.end_creep(edit self, direction: Direction) fails Fault {
   proved require @homing is :creeping(_, _)
@@ -189,6 +279,7 @@ pub spec fn Carriage.moves_to(self, mark: Int) -> Int {
 // there, it brakes and comes back.
 pub fn Carriage.step_toward(edit self, mark: Int) fails Fault {
   proved require 0 <= mark <= @motor.travel
+  proved require @homing == :found or (@homing == :approaching and mark == 0 and @position >= 0)
   claim if succeeds { @moves_to(mark) == max((old self).moves_to(mark) - 1, 0) }
 
   direction: Direction = if @level > 0 {
@@ -205,10 +296,12 @@ pub fn Carriage.step_toward(edit self, mark: Int) fails Fault {
 }
 
 pub fn Carriage.move_to(edit self, mark: Int) fails Fault {
-  proved require 0 <= mark <= @motor.travel
+  proved require not @is_lost(), 0 <= mark <= @motor.travel
+  claim if succeeds { not @is_lost() and @rests_at(mark) }
 
   while not @rests_at(mark) {
     decreases @moves_to(mark)
+    invariant not @is_lost()
 
     @step_toward(mark)
   }
@@ -216,30 +309,46 @@ pub fn Carriage.move_to(edit self, mark: Int) fails Fault {
 
 // Makes one move toward resting as soon as the motor can.
 pub fn Carriage.slow_down(edit self) fails Fault {
+  claim @motor == old @motor
+  claim if succeeds { @level == max(old @level - 1, 0) and @homing == old @homing }
+  claim @direction == old @direction
+
   if @level > 1 { @step(@direction, @level - 1) } else { @rest() }
 }
 
 pub fn Carriage.brake(edit self) fails Fault {
-  while @level > 0 { @slow_down() }
+  claim @motor == old @motor and @level == 0
+  claim if succeeds { @homing == old @homing } else { @is_lost() and Device.step failed _ }
+  claim every Device.step(_, _) failed fault { fails Fault(given) and given == fault }
+
+  while @level > 0 {
+    invariant @motor == old @motor and @homing == old @homing
+
+    @slow_down()
+  }
 }
 
 // Takes one step forward, speeding up until it's at `level`.
 pub fn Carriage.run_forward(edit self, level: Level) fails Fault {
   proved require @level == 0 or (@direction == :forward and @level <= level)
-  proved require @position + level <= @motor.travel
+  proved require not @is_lost(), @position + level <= @motor.travel
+  proved require level <= ramp.top_level(@motor)
+  claim if succeeds { @position == old @position + 1 and not @is_lost() }
 
   @step(:forward, min(@level + 1, level))
 }
 
 // Every capture goes through here.
 pub fn Carriage.capture(self) fails Fault {
-  proved require @is_steady()
+  proved require not @is_lost(), @is_steady()
 
   // The carriage is really where the count says, and has been running evenly for long enough.
   claim before Device.capture {
     every slack in 0..=@motor.slack {
-      real = motion_after(@moves, slack)
-      real.position == @position and real.steady_steps >= @motor.settle_steps
+      every slips: List<Int> {
+        real = motion_after(@moves, slack, slips)
+        real.position == @position and real.steady_steps >= @motor.settle_steps
+      }
     }
   }
 
@@ -248,14 +357,13 @@ pub fn Carriage.capture(self) fails Fault {
 
 fn Carriage.step(edit self, direction: Direction, level: Level) fails Fault {
   // The motor never skips a level of the ramp, reverses while it's turning, or runs out of rail.
-  proved require @level - 1 <= level <= @level + 1
+  proved require @level - 1 <= level <= @level + 1, level <= ramp.top_level(@motor)
   proved require @level == 0 or direction == @direction
-  proved require if @homing is :creeping(way, _) {
-    direction == way and level == 1
-  } else if direction == :forward {
-    @position + level <= @motor.travel
-  } else {
-    @position >= level
+  proved require match @homing {
+    :settling => false
+    :approaching => direction == :backward and @position >= level
+    :creeping(way, _) => direction == way and level == 1
+    :found => @rail_ahead(direction) >= level
   }
 
   // It asks for one step that the motor can take, and remembers which it was.
@@ -266,6 +374,15 @@ fn Carriage.step(edit self, direction: Direction, level: Level) fails Fault {
       and @level > 0
       and speed == ramp.speed_at(@motor, @level)
       and @moves == old @moves + [:step(way, speed)]
+  }
+
+  // Only a creep, which has the switch to go by, may step without being sure that there's rail.
+  claim before Device.step(way, _) {
+    old @homing is :creeping(_, _) or (old self).has_rail_for(way)
+  }
+
+  claim if fails {
+    @is_lost() and @moves == old @moves + [:dead_stop(@motor.max_slip)]
   }
 
   proof if @level > 0 { ramp.next_level_is_in_reach(@motor, @level, level) }
@@ -289,6 +406,7 @@ fn Carriage.note_dead_stop(edit self) {
   @homing = :settling
   @level = 0
   @steps_at_level = 0
+  @moves = proof_only(@moves + [:dead_stop(@motor.max_slip)])
 }
 
 pub fn Carriage.rest(edit self) {

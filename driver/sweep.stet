@@ -33,6 +33,7 @@ pub type Sweep {
   pub readonly phase: Phase = :positioning,
 }
   claim @pitch > 0 and @captured <= @lines
+  claim @pace.level <= ramp.top_level(@carriage.motor)
   claim @first_at >= run_up(@carriage.motor, @pace.level)
   claim @first_at + (@lines - 1) * @pitch + @pace.level - 1 <= @carriage.motor.travel
   claim if @phase is :waiting | :parked | :held { @carriage.level == 0 }
@@ -129,11 +130,42 @@ pub fn Sweep.advance(edit self, room: Room) -> Bool fails Fault {
     @work_left() < (old self).work_left()
   }
 
+  claim before Device.step(_, _) { Device.step never called or Device.capture failed _ }
   claim if succeeds { Device.step never failed _ }
-  claim if succeeds { @is_on_hold() == (old self).is_on_hold() }
   claim if fails and old @phase is not :failed(_) { @carriage.level == 0 or Device.step failed _ }
   claim @first_at == old @first_at and @pitch == old @pitch and @lines == old @lines
   claim @carriage.motor == old @carriage.motor
+
+  // Every step is counted, until finding home resets the count.
+  claim if succeeds and (old @phase != :homing or @phase == :homing) {
+    @carriage.position - old @carriage.position
+      == Device.step(:forward).calls.size - Device.step(:backward).calls.size
+  }
+
+  // A hold brakes as hard as the motor can, and then stays at rest.
+  claim if succeeds { @is_on_hold() == (old self).is_on_hold() }
+  claim if (old self).is_on_hold() and succeeds {
+    @carriage.level == max(old @carriage.level - 1, 0)
+      and (@phase == :held) == (@carriage.level == 0)
+  }
+
+  claim if old @phase == :held { Device.step never called and @phase == :held }
+  claim if old @phase != :running { Device.capture never called }
+
+  // The count is in doubt from a step that fails until homing ends, and at no other time.
+  claim if Device.step failed _ { @carriage.is_lost() }
+  claim Device.step failed _
+    or old @phase == :homing
+    or @carriage.is_lost() == (old @carriage).is_lost()
+
+  // Only a full buffer counts as a stop, or slows the sweep.
+  claim if @pace != old @pace { succeeds and room == :full and old @phase == :running }
+
+  // A fault is kept until the sweep is resumed.
+  claim fails == (@phase is :failed(_))
+  claim if old @phase is :failed(_) { @phase == old @phase }
+  claim if fails Fault(fault) { @phase == :failed(fault) }
+  claim every Device.step(_, _) failed fault { @phase == :failed(fault) }
 
   @follow_phase(room)
 }
@@ -157,12 +189,12 @@ pub fn Sweep.cancel(edit self) fails Fault {
   claim if succeeds { @phase == :parked }
 
   if @phase is :failed(fault) { fail fault }
+  @lines = @captured
   @carriage.go_home() catch fault {
     @phase = :failed(fault)
     fail fault
   }
 
-  @lines = @captured
   @phase = :parked
 }
 
