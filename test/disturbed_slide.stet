@@ -1,9 +1,9 @@
-// Scans a whole slide at full resolution through pauses and second users, and compares each row
-// with that of an undisturbed scan.
+// Scans a whole slide at full resolution through pauses, holds, slips and second users, and
+// compares each row with that of an undisturbed scan.
 
 import filmscan { Area, Row, Scan, Settings }
 import filmscan/device { Color, Device, Fault }
-import filmscan/simulator { Simulator, slide_scanner }
+import filmscan/simulator { Quirks, Simulator, slide_scanner }
 
 type Picture = List<List<u16>>
 
@@ -35,8 +35,35 @@ fn scan_until_late(edit scan: Scan, edit scanner: Simulator, edit picture: Pictu
   }
 }
 
+// README.md's loop, for a computer that holds to save every 100 rows, and is also away without
+// warning after every 777th. Returns how many steps were late.
+fn ride_out_late_steps(edit scan: Scan, edit scanner: Simulator, edit picture: Picture) -> Int {
+  var saved = 0, late_steps = 0
+  while not scan.is_done() {
+    with Device = edit scanner {
+      scan.advance() catch :late {
+        late_steps += 1
+        scan.resume()
+      }
+    }
+
+    has_row = scan.take_row(row => picture.push(samples(row)))
+    if has_row and picture.size % 777 == 0 { scanner.pause(20ms) }
+    if picture.size >= saved + 100 { scan.hold() }
+    if scan.phase() == :held {
+      scanner.pause(20ms)
+      saved = picture.size
+      scan.resume()
+    }
+  }
+
+  late_steps
+}
+
 fn main() {
-  var scanner = Simulator(film), whole: Picture = [], picture: Picture = []
+  var scanner = Simulator(film, quirks: Quirks { slip: -40 })
+  var whole: Picture = []
+  var picture: Picture = []
   calibration = with Device = edit scanner { filmscan.calibrate() }
   with Device = edit scanner { scan_from(0, calibration, edit whole) }
 
@@ -51,5 +78,14 @@ fn main() {
 
   with Device = edit scanner { scan_from(3000, calibration, edit picture) }
   if picture.size != 5670 or picture != whole { panic("the pictures differ") }
+
+  picture.clear()
+  var resumed = with Device = edit scanner { Scan.start(calibration) }
+  late_steps = ride_out_late_steps(edit resumed, edit scanner, edit picture) catch fault {
+    panic("{fault}")
+  }
+
+  with Device = edit scanner { resumed.cancel() }
+  if late_steps != 7 or picture != whole { panic("the resumed scan differs") }
   if scanner.violations != [] { panic("the simulator noted {scanner.violations}") }
 }
