@@ -1101,3 +1101,93 @@ test "a jam while braking after a sensor failure still sends the scan home" {
     scan.cancel()
   }
 }
+
+// A computer that lags takes rows only while the scan is waiting.
+data Lag { after_row: Int = 0, until_stop: Int }
+
+// It takes each row as soon as it's ready unless it's lagging, and resumes after any hold or fault.
+data Computer { lags: List<Lag> = [], holds_after_line: Int? = none, away_after_line: Int? = none }
+
+fn Computer.is_reading(self, scan: Scan) -> Bool {
+  scan.phase() is :waiting | :parked
+    or not @lags.any(lag => scan.rows_taken() >= lag.after_row and scan.stops() < lag.until_stop)
+}
+
+data History {
+  picture: Picture = [],
+  speeds: List<Int> = [],    // The motor's real speed at each line.
+  reported: List<Int> = [],  // What the scan said that its speed was, once it had each line.
+  stops: List<Int> = [],     // The line that each stop came after.
+  faults: List<Fault> = [],
+  fingerprint: u64 = 0,  // A hash of the simulator's state after every turn.
+}
+
+fn Computer.scan(
+  self,
+  settings: Settings = Settings { dpi: 500 },
+  sheet: Datasheet = slide_scanner,
+  quirks: Quirks = Quirks {},
+) -> History {
+  with Device = Simulator(confetti, sheet, quirks) {
+    var scan = Scan.start(calibration_for(sheet), settings), history = History {}
+    while not scan.is_done() {
+      (steps, captures, stops) = (Device.steps, Device.captures, scan.stops())
+      scan.advance() catch fault {
+        history.faults.push(fault)
+        scan.resume()
+        continue
+      }
+
+      expect Device.steps <= steps + 1
+      for figure in [Device.position, Device.speed, Device.captures, Device.elapsed.micros()] {
+        history.fingerprint = history.fingerprint *% 1_000_003 +% u64.wrap(figure)
+      }
+
+      if scan.stops() != stops { history.stops.push(history.speeds.size) }
+      if Device.captures > captures {
+        history.speeds.push(Device.speed)
+        history.reported.push(scan.speed())
+        if history.speeds.size == @holds_after_line { scan.hold() }
+        if history.speeds.size == @away_after_line { Device.pause(20ms) }
+      }
+
+      if scan.phase() == :held { scan.resume() }
+      while @is_reading(scan) and scan.take_row_into(edit history.picture) {}
+    }
+
+    expect scan.stops() == history.stops.size and scan.speed() == history.reported.last()
+    scan.cancel()
+    expect Device.violations == []
+    history
+  }
+}
+
+// Lists a speed for each line, from pairs of a speed and the last line that's captured at it.
+fn speeds_until(spans: [(Int, Int)]) -> List<Int> {
+  var speeds = List<Int>()
+  for (speed, line) in spans { speeds.grow_to(line, speed) }
+  speeds
+}
+
+fn undisturbed_preview() -> Picture { scan_confetti(Settings { dpi: 500 }, sheet: slide_scanner) }
+
+// These fingerprints were recorded before scans could speed up.
+test "a scan for a computer that never lags is as it was, step for step" {
+  history = Computer {}.scan()
+  expect history.speeds == speeds_until([(2000, 711)]) and history.stops == []
+  expect history.picture == undisturbed_preview()
+  expect history.fingerprint == 5_487_367_194_217_433_882
+}
+
+test "a scan that stops, is held and fails, but never slows, is as it was, step for step" {
+  computer = Computer {
+    lags: [Lag { until_stop: 2 }, Lag { after_row: 450, until_stop: 4 }],
+    holds_after_line: 150,
+    away_after_line: 218,
+  }
+
+  history = computer.scan(quirks: Quirks { slip: -40, defect: :sensor_failure(250) })
+  expect history.speeds == speeds_until([(2000, 711)]) and history.stops == [10, 18, 460, 468]
+  expect history.faults == [:late, :sensor_failed]
+  expect history.fingerprint == 9_068_863_793_869_927_103
+}
