@@ -329,9 +329,10 @@ test "a computer that keeps up gets top speed and no stops" {
   expect scan_for_computer(2ms) == Pacing { stops: 0, speed: 2000 }
 }
 
-test "a scan slows until the computer keeps up, and then stops no more" {
+test "a scan slows until the computer keeps up, and tries the next speed less and less often" {
   // This computer can follow 1,000 steps a second, and the speeds are 2,000, 1,428, 1,000 and 721.
-  expect scan_for_computer(4ms) == Pacing { stops: 6, speed: 1000 }
+  // Six stops get there. It tries 1,428 after 200, 400 and 800 lines, for three more each time.
+  expect scan_for_computer(4ms) == Pacing { stops: 15, speed: 1000 }
 }
 
 type Small = Int where 0 <= it <= 3
@@ -1190,4 +1191,16 @@ test "a scan that stops, is held and fails, but never slows, is as it was, step 
   expect history.speeds == speeds_until([(2000, 711)]) and history.stops == [10, 18, 460, 468]
   expect history.faults == [:late, :sensor_failed]
   expect history.fingerprint == 9_068_863_793_869_927_103
+}
+
+// Lagging from the start, a scan stops after line 10 and every 8th line from there.
+const first_four_stages: List<(Int, Int)> = [(2000, 26), (1428, 50), (1000, 74), (721, 98)]
+
+test "a slowed scan speeds up by one stage every 200 lines, and says so at once" {
+  history = Computer { lags: [Lag { until_stop: 12 }] }.scan()
+  expect history.speeds
+    == speeds_until(first_four_stages + [(529, 298), (721, 498), (1000, 698), (1428, 711)])
+  expect history.reported[297 - 1] == 529 and history.reported[298 - 1] == 721
+  expect history.stops.size == 12 and history.stops.last() == 98
+  expect history.picture == undisturbed_preview()
 }

@@ -11,6 +11,10 @@ pub fn top_level(motor: Motor) -> Level {
   1 + gain.ceil_div(2 * motor.acceleration)
 }
 
+// The last level that runs at the motor's start speed. Speeds are whole numbers, so on a very
+// gentle ramp that's above 1.
+pub fn last_start_level(motor: Motor) -> Level { 1 + motor.start_speed / motor.acceleration }
+
 // Returns steps per second, from v² = u² + 2as.
 pub fn speed_at(motor: Motor, level: Level) -> PositiveFigure {
   claim motor.start_speed <= result <= motor.top_speed

@@ -12,3 +12,9 @@ test "every motor reaches its top speed at the top level, and no sooner" (motor:
   expect speed_at(motor, top) == motor.top_speed
   if top > 1 { expect speed_at(motor, top - 1) < motor.top_speed }
 }
+
+test "a gentle ramp has several levels at the start speed" {
+  motor = Motor { ..small_scanner.motor, acceleration: 100 }
+  expect last_start_level(motor) == 3 and speed_at(motor, 3) == 200 and speed_at(motor, 4) == 201
+  expect last_start_level(small_scanner.motor) == 1
+}

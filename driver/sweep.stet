@@ -2,6 +2,7 @@
 //
 // If there's no room for a line when the carriage reaches it, the carriage overshoots, brakes, and
 // backs up to a full run-up before that line. So every line is approached as the first one was.
+// It takes a new run-up to speed up too, since lines are seldom far enough apart to settle between.
 
 import ../device { Device, Fault, Motor }
 import ./carriage { Carriage, run_up }
@@ -106,7 +107,7 @@ pub fn Sweep.start(motor: Motor, first_at: Int, pitch: Size, lines: Size) -> Swe
   level = ramp.top_level(motor)
   stops_at = first_at + (lines - 1) * pitch + level - 1
   if first_at < run_up(motor, level) or stops_at > motor.travel { fail Fault.rail_too_short }
-  Sweep { carriage: Carriage.home(motor), first_at, pitch, lines, pace: Pace(level) }
+  Sweep { carriage: Carriage.home(motor), first_at, pitch, lines, pace: Pace(motor) }
 }
 
 // Takes at most one step of the motor, and returns whether a line was captured at the end of it.
@@ -257,6 +258,11 @@ fn Sweep.run(edit self, room: Room) -> Bool fails Fault {
   }
 
   @captured += 1
-  if @captured == @lines { @phase = :parking }
+  if @captured == @lines {
+    @phase = :parking
+  } else if @pace.speed_up_if_due(@captured) {
+    @phase = :positioning
+  }
+
   true
 }
