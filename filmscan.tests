@@ -1204,3 +1204,46 @@ test "a slowed scan speeds up by one stage every 200 lines, and says so at once"
   expect history.stops.size == 12 and history.stops.last() == 98
   expect history.picture == undisturbed_preview()
 }
+
+test "stops at the start speed restart the wait, but add no stage to climb" {
+  history = Computer { lags: [Lag { until_stop: 21 }] }.scan()
+  expect history.speeds == speeds_until(
+    first_four_stages + [(529, 122), (346, 146), (200, 370), (346, 570), (529, 711)]
+  )
+  expect history.stops.size == 21 and history.stops[18 - 1] == 146 and history.stops.last() == 170
+  expect history.picture == undisturbed_preview()
+}
+
+test "one more stop restarts the wait" {
+  history =
+    Computer { lags: [Lag { until_stop: 12 }, Lag { after_row: 248, until_stop: 13 }] }.scan()
+  expect history.speeds == speeds_until(first_four_stages + [(529, 458), (721, 658), (1000, 711)])
+  expect history.stops[11..] == [98, 258] and history.picture == undisturbed_preview()
+}
+
+test "a scan that slows after speeding up waits twice as long" {
+  history = Computer { lags: [Lag { until_stop: 6 }, Lag { after_row: 258, until_stop: 9 }] }.scan()
+  expect history.speeds
+    == speeds_until([(2000, 26), (1428, 50), (1000, 250), (1428, 284), (1000, 684), (1428, 711)])
+  expect history.stops[5..] == [50, 268, 276, 284] and history.picture == undisturbed_preview()
+}
+
+test "holds and faults don't change the wait, even right beside the line that ends it" {
+  (holds_after_line, away_after_line, fails_after) =
+    each((150, 200, 250), (298, 498, 698), (297, 497, 697))
+  computer = Computer { lags: [Lag { until_stop: 12 }], holds_after_line, away_after_line }
+  history = computer.scan(quirks: Quirks { slip: -40, defect: :sensor_failure(fails_after) })
+  expect history.speeds
+    == speeds_until(first_four_stages + [(529, 298), (721, 498), (1000, 698), (1428, 711)])
+  expect history.faults == [:late, :sensor_failed]
+  expect history.stops.size == 12 and history.picture == undisturbed_preview()
+}
+
+test "a scan doesn't speed up after its last line, but does for it" {
+  (height, lines, speed) = each((2368, 298, 529), (2369, 299, 721))
+  area = Area { left: 0, top: 0, width: slide_scanner.cells, height }
+  history = Computer { lags: [Lag { until_stop: 12 }] }.scan(Settings { dpi: 500, area })
+  expect history.speeds == speeds_until(first_four_stages + [(529, 298), (speed, lines)])
+  expect history.reported.last() == speed and history.stops.size == 12
+  expect history.picture == undisturbed_preview()[..lines - 2]
+}
