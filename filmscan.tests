@@ -351,7 +351,7 @@ data Design {
   max_slip: Medium,
 }
 
-fn Design.sheet(self) -> Datasheet {
+fn Design.sheet(self, film_lines: Int = 40) -> Datasheet {
   top_speed = 200 + 300 * @speeds
   ramp_steps = (top_speed * top_speed - 200 * 200).ceil_div(100_000)
   row_gap = @gap * (@stride + 1)
@@ -365,7 +365,7 @@ fn Design.sheet(self) -> Datasheet {
       acceleration: 50_000,
       slack: @slack,
       settle_steps: @settling + 1,
-      travel: film_at + (39 + 2 * row_gap) * steps_per_line + ramp_steps,
+      travel: film_at + (film_lines - 1 + 2 * row_gap) * steps_per_line + ramp_steps,
       behind_home: 1,
       max_slip: @max_slip,
     },
@@ -378,7 +378,7 @@ fn Design.sheet(self) -> Datasheet {
     white_strip_at: dark_strip_at + 2 * steps_per_line,
     strip_lines: 2,
     film_at,
-    film_lines: 40,
+    film_lines,
   }
 }
 
@@ -1246,4 +1246,62 @@ test "a scan doesn't speed up after its last line, but does for it" {
   expect history.speeds == speeds_until(first_four_stages + [(529, 298), (speed, lines)])
   expect history.reported.last() == speed and history.stops.size == 12
   expect history.picture == undisturbed_preview()[..lines - 2]
+}
+
+// A plain model of the rules for slowing and speeding up. It works out the speed of each line from
+// the lines that the stops came after.
+fn modeled_speeds(motor: Motor, lines: Int, stops: [Int]) -> List<Int> {
+  var levels: List<Int> = [ramp.top_level(motor)], speeds = List<Int>()
+  var stops_at_speed = List<Int>(), waited = 0, wait = 200, went_up = false
+  for line in 1..=lines {
+    speeds.push(ramp.speed_at(motor, levels[levels.size - 1]))
+    waited += 1
+    if levels.size > 1 and waited == wait {
+      _ = levels.pop()
+      (stops_at_speed, waited, went_up) = ([], 0, true)
+    }
+
+    if not stops.has(line) { continue }
+    stops_at_speed.push(line)
+    waited = 0
+    level = levels[levels.size - 1]
+    if stops_at_speed.count(stop => line - stop <= 200) >= 3
+        and ramp.speed_at(motor, level) > motor.start_speed {
+      levels.push((level + 1) / 2)
+      if went_up { wait *= 2 }
+      (stops_at_speed, went_up) = ([], false)
+    }
+  }
+
+  speeds
+}
+
+test "on any scanner and at any resolution, each line has the speed that the model gives" (
+  design: Design,
+  first_stops: Medium,
+  relapses: [(Wait, Small); 3],
+  spare_rows: Small,
+  hold_at: Wait,
+  away_at: Wait,
+  failure_at: Wait,
+) {
+  stride = design.stride + 1
+  sheet = design.sheet(film_lines: 1000 * stride)
+  settings = Settings { dpi: 1200 / stride, buffer_rows: 1 + spare_rows }
+  var lag = Lag { until_stop: 3 + first_stops }, lags: List<Lag> = [lag]
+  for (rows, stops) in relapses {
+    lag = Lag { after_row: lag.after_row + 200 + rows, until_stop: lag.until_stop + 1 + stops }
+    lags.push(lag)
+  }
+
+  quirks = Quirks {
+    slack: max(design.slack - design.tightness, 0),
+    slip: -design.max_slip,
+    defect: :sensor_failure(failure_at),
+  }
+
+  computer = Computer { lags, holds_after_line: hold_at, away_after_line: away_at }
+  history = computer.scan(settings, sheet, quirks)
+  expect history.speeds == modeled_speeds(sheet.motor, 1000 + 2 * design.gap, history.stops)
+  expect history.picture == scan_confetti(settings, sheet: sheet)
 }
