@@ -119,6 +119,12 @@ pub fn Scan.start(calibration: Calibration, settings: Settings = Settings {}) ->
       and result.aligner.capacity == min(settings.buffer_rows, result.height())
   }
 
+  // Nothing that an earlier scan learned about the computer is kept.
+  claim if succeeds {
+    pace = result.sweep.pace
+    pace.level == pace.top_level and pace.lines_to_wait == 200 and not pace.last_change_was_up
+  }
+
   // No other machine moves for this calibration, or starts a scan with it.
   claim before Carriage.home(_) { is_machine_of(calibration) }
   claim if succeeds { is_machine_of(calibration) }
@@ -239,6 +245,16 @@ pub fn Scan.advance(edit self) fails Fault uses Device {
     @work_left() < (old self).work_left()
   }
 
+  // It speeds up just when it has waited for its number of lines, and has more to capture.
+  claim (@sweep.pace.level > old @sweep.pace.level)
+    == (old @sweep.captured < @sweep.captured < @sweep.lines
+      and (old @sweep.pace).is_due_at(@sweep.captured))
+
+  // Each line is captured at the speed that the scan was reporting.
+  claim before Carriage.capture(carriage) {
+    carriage.level > 0 and ramp.speed_at(carriage.motor, carriage.level) == (old self).speed()
+  }
+
   // A stop or a change of speed takes no row.
   claim @rows_taken() == (old self).rows_taken()
 
@@ -294,6 +310,7 @@ pub fn Scan.take_row<E>(edit self, receive: fn(Row) fails E) -> Bool fails E use
   claim if succeeds { result == (old @aligner.waiting() > 0) }
   claim @rows_taken() == (old self).rows_taken() + Int(succeeds and result)
   claim every color: Color { @aligner.sensed(color) == (old @aligner).sensed(color) }
+  claim @sweep.pace == old @sweep.pace
 
   // It hands over the next row, once, with the samples that the sensor gave for it.
   claim if succeeds { hand_over.calls.size == Int(result) }

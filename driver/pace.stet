@@ -23,6 +23,33 @@ pub type Pace {
   pub readonly lines_to_wait: Size = 200,
   pub readonly last_change_was_up: Bool = false,
 }
+  claim @level == stage(@top_level, @slowings) and @level <= @top_level
+  claim @lines_to_wait >= 200
+
+  // No slowing began at the start speed.
+  claim if @slowings > 0 { stage(@top_level, @slowings - 1) > @last_start_level }
+
+// The level after this many slowings.
+spec fn stage(top_level: Int, slowings: Int) -> Int {
+  claim if top_level >= 1 { 1 <= result <= top_level }
+
+  if slowings <= 0 { top_level } else { (stage(top_level, slowings - 1) + 1) / 2 }
+}
+
+// Whether a scan that has captured `line` lines is slowed, and has just finished its wait.
+pub spec fn Pace.is_due_at(self, line: Int) -> Bool {
+  @level < @top_level and line - @calm_since == @lines_to_wait
+}
+
+// Whether the wait is as it should be, one turn after `earlier`, with `line` lines captured.
+pub spec fn Pace.keeps_wait(self, earlier: Pace, line: Int) -> Bool {
+  has_changed = @level != earlier.level
+  has_relapsed = @level < earlier.level and earlier.last_change_was_up
+  @calm_since == (if has_changed or @stops != earlier.stops { line } else { earlier.calm_since })
+    and @lines_to_wait == earlier.lines_to_wait * (if has_relapsed { 2 } else { 1 })
+    and @last_change_was_up
+      == (if has_changed { @level > earlier.level } else { earlier.last_change_was_up })
+}
 
 pub fn Pace.new(motor: Motor) -> Pace {
   top_level = ramp.top_level(motor)
@@ -51,6 +78,9 @@ pub fn Pace.speed_up_if_due(edit self, line: Size) -> Bool {
 }
 
 fn Pace.change_stage(edit self, slowings: Size) {
+  proved require slowings == @slowings - 1
+    or (slowings == @slowings + 1 and @level > @last_start_level)
+
   @last_change_was_up = slowings < @slowings
   @slowings = slowings
   @level = level_after(@top_level, slowings)
@@ -60,7 +90,14 @@ fn Pace.change_stage(edit self, slowings: Size) {
 // Each slowing halves the level, which on a long ramp takes about 30% off the speed. That rounds
 // up, so doubling the level wouldn't undo it.
 fn level_after(top_level: Level, slowings: Size) -> Level {
+  claim result == stage(top_level, slowings)
+
   var level = top_level
-  for _ in 0..slowings { level = level.ceil_div(2) }
+  for done in 0..slowings {
+    invariant level == stage(top_level, done)
+
+    level = level.ceil_div(2)
+  }
+
   level
 }

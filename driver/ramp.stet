@@ -35,3 +35,12 @@ pub proof fn next_level_is_in_reach(motor: Motor, from: Level, to: Level) {
   require from - 1 <= to <= from + 1
   claim can_change(motor, speed_at(motor, from), speed_at(motor, to))
 }
+
+// Halving a level lowers the speed just when it's above the last at the start speed.
+pub proof fn halving_slows(motor: Motor, level: Level) {
+  require level <= top_level(motor)
+  claim (speed_at(motor, level) > motor.start_speed) == (level > last_start_level(motor))
+  claim if level > last_start_level(motor) {
+    speed_at(motor, level.ceil_div(2)) < speed_at(motor, level)
+  }
+}

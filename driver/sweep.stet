@@ -34,11 +34,18 @@ pub type Sweep {
   pub readonly phase: Phase = :positioning,
 }
   claim @pitch > 0 and @captured <= @lines
-  claim @pace.level <= ramp.top_level(@carriage.motor)
-  claim @first_at >= run_up(@carriage.motor, @pace.level)
-  claim @first_at + (@lines - 1) * @pitch + @pace.level - 1 <= @carriage.motor.travel
+  claim @pace.top_level == ramp.top_level(@carriage.motor)
+  claim @pace.last_start_level == ramp.last_start_level(@carriage.motor)
+  claim @first_at >= run_up(@carriage.motor, @pace.top_level)
+  claim @first_at + (@lines - 1) * @pitch + @pace.top_level - 1 <= @carriage.motor.travel
   claim if @phase is :waiting | :parked | :held { @carriage.level == 0 }
   claim if @phase == :parked { @carriage.position == 0 }
+
+  // Speeding up is never overdue.
+  claim @pace.calm_since <= @captured
+  claim if @pace.slowings > 0 and @captured < @lines {
+    @captured - @pace.calm_since < @pace.lines_to_wait
+  }
 
   // A carriage that may have slipped does nothing but brake or find home.
   claim if @carriage.is_lost() { @phase is :homing | :braking | :held | :failed(_) }
@@ -102,6 +109,7 @@ pub fn Sweep.start(motor: Motor, first_at: Int, pitch: Size, lines: Size) -> Swe
       and result.captured == 0
       and result.phase == :positioning
       and result.carriage.motor == motor
+      and result.pace == Pace(motor)
   }
 
   level = ramp.top_level(motor)
@@ -117,6 +125,9 @@ pub fn Sweep.advance(edit self, room: Room) -> Bool fails Fault {
   claim before Carriage.capture(carriage) {
     carriage.is_steady() and carriage.position == old @first_at + old @captured * old @pitch
   }
+
+  // That's the pace's own speed, even for the first line after a change.
+  claim before Carriage.capture(carriage) { carriage.level == old @pace.level }
 
   // It reports every capture, and makes none that there's no room for.
   claim if succeeds { Device.capture.calls.size == Int(result) }
@@ -160,7 +171,18 @@ pub fn Sweep.advance(edit self, room: Room) -> Bool fails Fault {
     or @carriage.is_lost() == (old @carriage).is_lost()
 
   // Only a full buffer counts as a stop, or slows the sweep.
-  claim if @pace != old @pace { succeeds and room == :full and old @phase == :running }
+  claim if @pace != old @pace and @pace.level <= old @pace.level {
+    succeeds and room == :full and old @phase == :running
+  }
+
+  // It undoes one slowing at the line that ends its wait, unless that's the last. That's no stop.
+  claim (@pace.level > old @pace.level)
+    == (old @captured < @captured < @lines and (old @pace).is_due_at(@captured))
+  claim if @pace.level > old @pace.level {
+    @pace.slowings == old @pace.slowings - 1 and @pace.stops == old @pace.stops
+  }
+
+  claim @pace.keeps_wait(old @pace, @captured)
 
   // A fault is kept until the sweep is resumed.
   claim fails == (@phase is :failed(_))
