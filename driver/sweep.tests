@@ -66,6 +66,24 @@ test "stops slow a sweep by how many lines apart they are" {
   }
 }
 
+test "a sweep that speeds up waits for plenty of room, and can still brake at the end of the rail" {
+  var scanner = Simulator(confetti, small_scanner)
+  var sweep = with Device = edit scanner { Sweep.start(small_scanner.motor, 192, 1, 201) }
+  with Device = edit scanner {
+    for _ in 0..3 {
+      while sweep.phase != :running { expect not sweep.advance(:plenty) }
+      while sweep.phase != :waiting { expect not sweep.advance(:full) }
+    }
+
+    while sweep.captured < 200 { _ = sweep.advance(:plenty) }
+    expect Device.speed == 721
+    for _ in 0..100 { expect not sweep.advance(:little) }
+    expect sweep.phase == :waiting and sweep.pace.level == 9 and sweep.pace.stops == 3
+  }
+
+  expect sweep.finish(edit scanner) == [392]
+}
+
 test "a sweep may use the whole rail, and no more" {
   var scanner = Simulator(confetti, small_scanner)
   var sweep = with Device = edit scanner {
