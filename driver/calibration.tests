@@ -1,6 +1,6 @@
 import ../device { Direction }
 import ../fixtures { confetti, small_scanner }
-import ../simulator { Quirks, Simulator }
+import ../simulator { Quirks, Simulator, slide_scanner }
 
 fn measure_with(quirks: Quirks) -> Calibration {
   with Device = Simulator(confetti, small_scanner, quirks) {
@@ -107,6 +107,39 @@ test "a cell that only touches full scale now and then is usable" {
   expect measure_clipped(1, 65_375) == 65_385
   expect measure_clipped(7, 65_375) == 65_445
   expect measure_clipped(7, 65_534) == 65_534
+}
+
+// Changes what one cell reads on each line of the dark strip, and then of the white. It reads as
+// usual on a line that has none.
+type Dust { color: Color, cell: Size, by_line: List<u16?> }
+
+Dust is Device {
+  forward datasheet, serial_number, reserve, release, is_behind_home, step, rest, capture
+
+  fn read_out(edit self, color: Color, edit readings: [u16]) {
+    Device.read_out(color, edit readings)
+    if color == @color and @by_line.remove(0) is some(reading) { readings[@cell] = reading }
+  }
+}
+
+// Calibrates the slide scanner, whose red cell 5 has these readings on each strip's first lines.
+fn measure_dusty(darks: [u16] = [], whites: [u16] = []) -> Calibration {
+  by_line =
+    List.filled_by(64, line => if line < 32 { darks.get(line) } else { whites.get(line - 32) })
+  with Device = Simulator(confetti, slide_scanner) {
+    with Device = (Dust { color: :red, cell: 5, by_line }) { calibrate() }
+  }
+}
+
+test "a speck of dust on either strip changes no level" {
+  clean = measure_dusty().levels
+  (on_white, on_dark) = each((1, 1), (8, 8), (16, 15))
+  expect measure_dusty(whites: List.filled(on_white, u16(4000))).levels == clean
+  expect measure_dusty(darks: List.filled(on_dark, u16(20_000))).levels == clean
+}
+
+test "a cell that's dark on most of the white strip is dead" {
+  expect measure_dusty(whites: List.filled(17, u16(4000))) fails BadCell.dead(:red, 5)
 }
 
 // Says that one step is late, since a test has no way to pause in the middle of a calibration.
