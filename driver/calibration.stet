@@ -188,6 +188,15 @@ fn average_strip(sheet: Datasheet, strip_at: Int) -> List<List<u16>> fails Fault
     }
   }
 
+  // If a cell reads the same on most of the lines, that's its level, whatever is on the others.
+  claim if succeeds {
+    every color: Color {
+      every x, level in result[Int(color)] {
+        follows_majority(level, column(lines_of(read_line.calls, color), x))
+      }
+    }
+  }
+
   lines = sheet.strip_lines
   var sweep = Sweep.start(
     sheet.motor,
@@ -264,6 +273,23 @@ fn read_line(color: Color, cells: Size) -> Line {
   Device.read_out(color, edit readings)
   Line { color, readings }
 }
+
+spec fn follows_majority(level: u16, readings: [u16]) -> Bool {
+  every clean: u16 {
+    if 2 * readings.count(reading => reading == clean) > readings.size { level == clean }
+  }
+}
+
+// What was read in one color, a line at a time.
+spec fn lines_of(calls: [CallOf<read_line>], color: Color) -> [List<u16>] {
+  calls.filter_map(call => match call.result {
+    some(line) if line.color == color => line.readings
+    else => none
+  })
+}
+
+// One cell's reading on each line.
+spec fn column(lines: [List<u16>], x: Int) -> [u16] { lines.map(line => line.get(x) else 0) }
 
 spec fn lines_read(calls: [CallOf<read_line>], color: Color) -> Int {
   calls.count(call => call.result is some(line) and line.color == color)

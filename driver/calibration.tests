@@ -142,6 +142,31 @@ test "a cell that's dark on most of the white strip is dead" {
   expect measure_dusty(whites: List.filled(17, u16(4000))) fails BadCell.dead(:red, 5)
 }
 
+type StripLines = Int where 1 <= it <= 16
+type Cell = Int where 0 <= it <= 5
+
+// Spreads specks, each of them a place and a reading, over fewer than half of a strip's lines.
+fn scatter(specks: [(u8, u16)], lines: StripLines) -> List<u16?> {
+  var by_line: List<u16?> = List.filled(lines, none)
+  for (place, reading) in specks.first_items((lines - 1) / 2) { by_line[place % lines] = reading }
+  by_line
+}
+
+test "no dust on fewer than half of each strip's lines changes a calibration" (
+  seed: Int,
+  strip_lines: StripLines,
+  color: Color,
+  cell: Cell,
+  on_dark: List<(u8, u16)>,
+  on_white: List<(u8, u16)>,
+) {
+  by_line = scatter(on_dark, strip_lines) + scatter(on_white, strip_lines)
+  with Device = Simulator(confetti, Datasheet { ..small_scanner, strip_lines }, Quirks { seed }) {
+    clean = calibrate()
+    with Device = (Dust { color, cell, by_line }) { expect calibrate() == clean }
+  }
+}
+
 // Says that one step is late, since a test has no way to pause in the middle of a calibration.
 type LateStep { in_steps: Int }
 
