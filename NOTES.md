@@ -18,6 +18,7 @@ None.
 12. From when I ask for a hold until I resume, nothing is captured. Once the scan is held, the motor stays at rest until I resume or cancel.
 13. A slowed scan speeds up by exactly one stage each time that it has waited for its number of lines and has more to capture, and at no other time.
 14. Speeding up makes no difference to a scan that never slows, step for step.
+15. With noise off, dust on fewer than half of each strip's lines makes no difference to any picture.
 
 ## Other rules
 - A stop is when the carriage reaches a line that there's no room for. It sets off again once the buffer is at most half full.

@@ -2,6 +2,7 @@
 
 import ../device { Color, Datasheet, Device, Fault, PositiveFigure }
 import ./carriage { Carriage }
+import ./median { follows_majority, is_half_clipped, is_median, median_of }
 import ./reservation { Reservation, holds_device }
 import ./stagger
 import ./sweep { Sweep, was_captured_at }
@@ -40,12 +41,12 @@ pub BadCell is Shown {
   }
 }
 
-// Runs the carriage over both strips. It averages all of each strip's lines, to cancel out noise.
+// Runs the carriage over both strips. Each level is a median, which keeps out dust and most noise.
 pub fn calibrate() -> Calibration fails Fault | BadCell {
   claim never uses Device.step except [Carriage.home, Carriage.step]
   claim never uses Device.rest except [Carriage.home, Carriage.rest]
   claim never uses Device.capture except [Sweep.advance]
-  claim never uses Device.read_out except [average_strip]
+  claim never uses Device.read_out except [measure_strip]
   claim if succeeds {
     Device.datasheet returned result.sheet
       and Device.serial_number returned result.serial_number
@@ -59,16 +60,16 @@ pub fn calibrate() -> Calibration fails Fault | BadCell {
     Device.serial_number,
     Device.reserve,
     Device.release,
-    average_strip,
+    measure_strip,
   ]
-  claim before average_strip(_, _) { holds_device() }
+  claim before measure_strip(_, _) { holds_device() }
   claim Device.reserve.calls.size == 1
   claim Device.release.calls.size == Int(Device.reserve returned true)
   claim if Device.reserve returned false { fails Fault.busy }
 
   // It only blames a cell that the strips showed to have that defect.
   claim if fails BadCell.saturated(color, x) {
-    any average_strip(sheet, at) returned whites {
+    any measure_strip(sheet, at) returned whites {
       at == sheet.white_strip_at
         and has_every_cell(whites, sheet)
         and x < sheet.cells
@@ -77,8 +78,8 @@ pub fn calibrate() -> Calibration fails Fault | BadCell {
   }
 
   claim if fails BadCell.dead(color, x) {
-    any average_strip(sheet, dark_at) returned darks {
-      any average_strip(_, white_at) returned whites {
+    any measure_strip(sheet, dark_at) returned darks {
+      any measure_strip(_, white_at) returned whites {
         dark_at == sheet.dark_strip_at
           and white_at == sheet.white_strip_at
           and has_every_cell(darks, sheet)
@@ -91,16 +92,17 @@ pub fn calibrate() -> Calibration fails Fault | BadCell {
 
   _reservation = Reservation()
   sheet = Device.datasheet()
-  darks = average_strip(sheet, sheet.dark_strip_at)
-  whites = average_strip(sheet, sheet.white_strip_at)
+  darks = measure_strip(sheet, sheet.dark_strip_at)
+  whites = measure_strip(sheet, sheet.white_strip_at)
   Calibration.of_strips(sheet, Device.serial_number(), darks, whites)
 }
 
-// Whether every cell's dark or white level is its mean over the strip that's at `strip_at`.
+// Whether every cell's dark or white level is its median over the strip that's at `strip_at`.
 spec fn Calibration.is_from_strip(self, strip_at: Int, is_white: Bool) -> Bool {
-  any average_strip(sheet, at) returned means {
-    sheet == @sheet and at == strip_at and has_every_cell(means, sheet) and every color: Color {
-      means[Int(color)] == @cells(color).map(cell => if is_white { cell.white } else { cell.dark })
+  any measure_strip(sheet, at) returned medians {
+    sheet == @sheet and at == strip_at and has_every_cell(medians, sheet) and every color: Color {
+      medians[Int(color)]
+        == @cells(color).map(cell => if is_white { cell.white } else { cell.dark })
     }
   }
 }
@@ -143,7 +145,7 @@ fn Calibration.of_strips(
 pub fn Calibration.cells(self, color: Color) -> [CellLevels] { @levels[Int(color)] }
 
 // Returns each cell's level over a strip, for each color.
-fn average_strip(sheet: Datasheet, strip_at: Int) -> List<List<u16>> fails Fault {
+fn measure_strip(sheet: Datasheet, strip_at: Int) -> List<List<u16>> fails Fault {
   claim if succeeds { has_every_cell(result, sheet) }
   claim never uses Device.release
   claim before Sweep.start(motor, _, _, _) { motor == sheet.motor }
@@ -161,38 +163,22 @@ fn average_strip(sheet: Datasheet, strip_at: Int) -> List<List<u16>> fails Fault
   claim never uses Device.read_out except [read_line]
   claim before read_line(color, _) {
     lag = Int(color) * sheet.row_gap
-    was_captured_at(strip_at + (lines_read(read_line.calls, color) + lag) * sheet.steps_per_line)
+    was_captured_at(strip_at + (lines_of(read_line.calls, color).size + lag) * sheet.steps_per_line)
   }
 
   claim if succeeds {
-    every color: Color { lines_read(read_line.calls, color) == sheet.strip_lines }
+    every color: Color { lines_of(read_line.calls, color).size == sheet.strip_lines }
   }
 
-  // A cell is at full scale, which no Calibration allows, if it clipped on at least half the lines.
-  claim if succeeds {
-    every color: Color {
-      every x, level in result[Int(color)] {
-        (level == 65_535) == (2 * times_clipped(read_line.calls, color, x) >= sheet.strip_lines)
-      }
-    }
-  }
-
-  // Any other level is within a half of the exact mean.
+  // Each level is the median of that cell's own readings. So if most of them agree, no dust on the
+  // rest matters. It's at full scale, which no Calibration allows, if at least half of them are.
   claim if succeeds {
     every color: Color {
       every x, level in result[Int(color)] {
-        level == 65_535
-          or 2 * (level * sheet.strip_lines - total_read(read_line.calls, color, x)).abs()
-            <= sheet.strip_lines
-      }
-    }
-  }
-
-  // If a cell reads the same on most of the lines, that's its level, whatever is on the others.
-  claim if succeeds {
-    every color: Color {
-      every x, level in result[Int(color)] {
-        follows_majority(level, column(lines_of(read_line.calls, color), x))
+        readings = column(lines_of(read_line.calls, color), x)
+        is_median(level, readings)
+          and follows_majority(level, readings)
+          and (level == 65_535) == is_half_clipped(readings)
       }
     }
   }
@@ -204,10 +190,12 @@ fn average_strip(sheet: Datasheet, strip_at: Int) -> List<List<u16>> fails Fault
     sheet.steps_per_line,
     stagger.captures_for(lines, sheet.row_gap),
   )
-  var tallies = Color.all.map(_ => List.filled(sheet.cells, Tally {}))
+
+  // Each color's lines. Nothing is sorted until the carriage is parked, or a step could be late.
+  var strip = Color.all.map(_ => List<List<u16>>())
   while sweep.phase != :parked {
     decreases (sweep.work_left().0, sweep.work_left().1)
-    invariant has_every_cell(tallies, sheet) and adds_up(tallies, read_line.calls)
+    invariant has_every_line(strip, read_line.calls, sheet.cells)
     invariant if sweep.phase == :parked {
       last Sweep.advance(ended, _) returned _ and ended.phase == :parked
     }
@@ -216,47 +204,27 @@ fn average_strip(sheet: Datasheet, strip_at: Int) -> List<List<u16>> fails Fault
     invariant not sweep.is_on_hold()
     invariant sweep.first_at == strip_at and sweep.pitch == sheet.steps_per_line
     invariant every color: Color {
-      lines_read(read_line.calls, color) == lines_passed(color, sweep.captured, sheet)
+      lines_of(read_line.calls, color).size == lines_passed(color, sweep.captured, sheet)
     }
 
     capture = sweep.captured
     if not sweep.advance(:plenty) { continue }
     for done, color in Color.all {
-      invariant has_every_cell(tallies, sheet) and adds_up(tallies, read_line.calls)
+      invariant has_every_line(strip, read_line.calls, sheet.cells)
       invariant every other: Color {
-        lines_read(read_line.calls, other)
+        lines_of(read_line.calls, other).size
           == lines_passed(other, capture + Int(Int(other) < done), sheet)
       }
 
       if stagger.line_under(color, capture, sheet.row_gap, lines) is none { continue }
-      prove lines_read(read_line.calls, color) + Int(color) * sheet.row_gap == capture
-      add_readings(edit tallies[Int(color)], read_line(color, sheet.cells).readings)
+      prove lines_of(read_line.calls, color).size + Int(color) * sheet.row_gap == capture
+      strip[Int(color)].push(read_line(color, sheet.cells).readings)
     }
   }
 
-  tallies.map(row => row.map(tally => tally.level(lines)))
-}
-
-// The sum of one cell's readings, and how many of them were at full scale.
-data Tally { total: Int = 0, clipped: Int = 0 }
-
-// A cell that mostly clips is really past full scale. Its mean would hide that, if dust or noise
-// dimmed a single line.
-fn Tally.level(self, lines: PositiveFigure) -> u16 {
-  if 2 * @clipped >= lines { u16.max_value() } else { u16((@total + lines / 2) / lines) }
-}
-
-fn add_readings(edit tallies: [Tally], readings: [u16]) {
-  require readings.size == tallies.size
-  claim every x, reading in readings {
-    tallies[x].total == (old tallies)[x].total + reading
-      and tallies[x].clipped == (old tallies)[x].clipped + Int(reading == 65_535)
-  }
-
-  for x, reading in readings {
-    tallies[x].total += reading
-    tallies[x].clipped += Int(reading == u16.max_value())
-  }
+  Color.all.map(color => List.filled_by(sheet.cells, x => {
+    median_of(strip[Int(color)].map(line => line[x]))
+  }))
 }
 
 data Line { color: Color, readings: List<u16> }
@@ -274,12 +242,6 @@ fn read_line(color: Color, cells: Size) -> Line {
   Line { color, readings }
 }
 
-spec fn follows_majority(level: u16, readings: [u16]) -> Bool {
-  every clean: u16 {
-    if 2 * readings.count(reading => reading == clean) > readings.size { level == clean }
-  }
-}
-
 // What was read in one color, a line at a time.
 spec fn lines_of(calls: [CallOf<read_line>], color: Color) -> [List<u16>] {
   calls.filter_map(call => match call.result {
@@ -291,31 +253,11 @@ spec fn lines_of(calls: [CallOf<read_line>], color: Color) -> [List<u16>] {
 // One cell's reading on each line.
 spec fn column(lines: [List<u16>], x: Int) -> [u16] { lines.map(line => line.get(x) else 0) }
 
-spec fn lines_read(calls: [CallOf<read_line>], color: Color) -> Int {
-  calls.count(call => call.result is some(line) and line.color == color)
-}
-
-spec fn total_read(calls: [CallOf<read_line>], color: Color, x: Int) -> Int {
-  calls.sum(call => match call.result {
-    some(line) if line.color == color => Int(line.readings.get(x) else 0)
-    else => 0
-  })
-}
-
-spec fn times_clipped(calls: [CallOf<read_line>], color: Color, x: Int) -> Int {
-  calls.count(
-    call => call.result is some(line) and line.color == color and line.readings.get(x) == 65_535
-  )
-}
-
-spec fn adds_up(tallies: [List<Tally>], calls: [CallOf<read_line>]) -> Bool {
-  tallies.size == 3 and every color: Color {
-    every x, tally in tallies[Int(color)] {
-      tally.total == total_read(calls, color, x)
-        and tally.clipped == times_clipped(calls, color, x)
-        and tally.total <= 65_534 * lines_read(calls, color) + tally.clipped
+spec fn has_every_line(strip: [List<List<u16>>], calls: [CallOf<read_line>], cells: Int) -> Bool {
+  strip == [lines_of(calls, :red), lines_of(calls, :green), lines_of(calls, :blue)]
+    and every lines in strip {
+      every line in lines { line.size == cells }
     }
-  }
 }
 
 // How many of a strip's lines one color has been over, after this many captures.

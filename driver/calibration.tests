@@ -1,3 +1,4 @@
+import random
 import ../device { Direction }
 import ../fixtures { confetti, small_scanner }
 import ../simulator { Quirks, Simulator, slide_scanner }
@@ -29,13 +30,13 @@ test "each cell's levels are what it reads in the middle of the strips" (seed: I
   expect calibration.cells(color).map(cell => cell.white) == readings_at(76 + lag, color, seed)
 }
 
-test "averaging takes out most of the noise" {
+test "a level has less noise than a reading" {
   quiet = measure_with(Quirks {})
   noisy = measure_with(Quirks { noise: 240 })
   for color in Color.all {
     for x, cell in noisy.cells(color) {
-      expect (Int(cell.dark) - quiet.cells(color)[x].dark).abs() < 100
-      expect (Int(cell.white) - quiet.cells(color)[x].white).abs() < 100
+      expect (Int(cell.dark) - quiet.cells(color)[x].dark).abs() < 150
+      expect (Int(cell.white) - quiet.cells(color)[x].white).abs() < 150
     }
   }
 }
@@ -104,8 +105,8 @@ test "dust or noise on the white strip doesn't hide a saturated cell" {
 }
 
 test "a cell that only touches full scale now and then is usable" {
-  expect measure_clipped(1, 65_375) == 65_385
-  expect measure_clipped(7, 65_375) == 65_445
+  expect measure_clipped(1, 65_375) == 65_375
+  expect measure_clipped(7, 65_375) == 65_375
   expect measure_clipped(7, 65_534) == 65_534
 }
 
@@ -140,6 +141,18 @@ test "a speck of dust on either strip changes no level" {
 
 test "a cell that's dark on most of the white strip is dead" {
   expect measure_dusty(whites: List.filled(17, u16(4000))) fails BadCell.dead(:red, 5)
+}
+
+test "a level is the higher of the middle two readings, in any order" (seed: Int) {
+  var whites = List.filled_by(31, i => u16(50_000 + i)) + [60_000], rng = random.new(seed)
+  rng.shuffle(edit whites)
+  expect measure_dusty(whites: whites).cells(:red)[5].white == 50_016
+}
+
+test "clipping on 15 of 32 lines leaves no trace, and on 16 it's saturation" {
+  whites = List.filled(15, u16(65_535)) + List.filled(16, u16(50_000))
+  expect measure_dusty(whites: whites + [50_000]).cells(:red)[5].white == 50_000
+  expect measure_dusty(whites: whites + [65_535]) fails BadCell.saturated(:red, 5)
 }
 
 type StripLines = Int where 1 <= it <= 16
