@@ -1,7 +1,7 @@
 import sim
 import tasks
 import ./device { Color, Direction, Motor, PositiveFigure }
-import ./fixtures { confetti, small_scanner }
+import ./fixtures { Flicker, confetti, small_scanner }
 import ./simulator { Defect, Quirks, Simulator, slide_scanner }
 
 // Each row's three lines.
@@ -1087,6 +1087,63 @@ StuckSwitch is Device {
   forward datasheet, serial_number, reserve, release, step, rest, capture, read_out
 
   fn is_behind_home(self) -> Bool { @is_pressed }
+}
+
+// The slide scanner's motor and rail, with a sensor that's cheap enough to scan with many times.
+const narrow_scanner = Datasheet { ..slide_scanner, cells: 1 }
+
+test "a switch that reads as pressed for just the 30th step of homing spoils no picture" {
+  whole = scan_confetti(sheet: narrow_scanner)
+  calibration = calibration_for(narrow_scanner)
+  with Device = Simulator(confetti, narrow_scanner, Quirks { starts_at: each(24, 5000) }) {
+    with Device = (Flicker { after_steps: 30 }) {
+      expect (scan_with(calibration) catch Fault.home_not_found { whole }) == whole
+    }
+
+    expect Device.violations == []
+  }
+}
+
+test "a false reading at any step of homing fails the start, or spoils nothing" {
+  set_time_limit(120s)
+  whole = scan_confetti(sheet: narrow_scanner)
+  calibration = calibration_for(narrow_scanner)
+  for after_steps in 0..130 {
+    with Device = Simulator(confetti, narrow_scanner, Quirks { starts_at: 24 }) {
+      with Device = (Flicker { after_steps }) {
+        expect (scan_with(calibration) catch Fault.home_not_found { whole }) == whole
+      }
+
+      expect Device.violations == []
+    }
+  }
+}
+
+test "a false reading at any step of finding home again costs one more resume at most" {
+  set_time_limit(120s)
+  sheet = Datasheet { ..narrow_scanner, film_lines: 20 }
+  whole = scan_confetti(sheet: sheet)
+  calibration = calibration_for(sheet)
+  for after_steps in 0..720 {
+    with Device = Simulator(confetti, sheet, Quirks { slip: -40 }) {
+      var scan = Scan.start(calibration), picture = scan.take_rows(10)
+      Device.pause(20ms)
+      expect scan.advance() fails :late
+      scan.resume()
+      with Device = (Flicker { after_steps }) {
+        while scan.phase() == :homing {
+          scan.advance() catch fault { expect fault == :home_not_found }
+        }
+
+        expect Device.steps < 720
+        scan.resume()
+        expect picture + scan.take_rest() == whole
+      }
+
+      scan.cancel()
+      expect Device.violations == []
+    }
+  }
 }
 
 test "a jam while braking after a sensor failure still sends the scan home" {

@@ -1,6 +1,6 @@
-// A small scanner and a slide, which the tests share.
+// A small scanner, a slide and a flickering switch, which the tests share.
 
-import ./device { Color, Datasheet, Motor }
+import ./device { Color, Datasheet, Device, Direction, Fault, Motor, PositiveFigure }
 
 pub const small_scanner = Datasheet {
   motor: Motor {
@@ -28,4 +28,18 @@ pub const small_scanner = Datasheet {
 // A slide on which every pixel is far from its neighbors in every color, so that any mix-up shows.
 pub fn confetti(x: Int, y: Int, color: Color) -> u16 {
   u16((x * 7919 + y * 25_033 + Int(color) * 11_003) % 65_536)
+}
+
+// Has the home switch read the opposite of the truth, from one step until the next.
+pub data Flicker { after_steps: Int, steps: Int = 0 }
+
+pub Flicker is Device {
+  forward datasheet, serial_number, reserve, release, rest, capture, read_out
+
+  fn is_behind_home(self) -> Bool { Device.is_behind_home() != (@steps == @after_steps) }
+
+  fn step(edit self, direction: Direction, speed: PositiveFigure) fails Fault {
+    @steps += 1
+    Device.step(direction, speed)
+  }
 }
