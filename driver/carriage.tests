@@ -1,5 +1,5 @@
 import ../device { Datasheet }
-import ../fixtures { confetti, small_scanner }
+import ../fixtures { Flicker, confetti, small_scanner }
 import ../simulator { Defect, Quirks, Simulator, slide_scanner }
 
 type Mark = Int where 0 <= it <= 400
@@ -76,6 +76,91 @@ test "homing only touches the end of the rail if the switch gives it no way to k
 
     expect Device.speed == 0
   }
+}
+
+type Slip = Int where -10 <= it <= 10
+
+// Finds home for a carriage that has slipped, or else for the first time.
+fn search(slipped: Carriage?) fails Fault {
+  var carriage = copy slipped else Carriage.home(Device.datasheet().motor)
+  carriage.go_home()
+}
+
+// Expects a search to find the true home or give up, whichever step the switch is wrong after.
+fn expect_no_false_home(scanner: Simulator, slipped: Carriage? = none) {
+  steps = with Device = copy scanner {
+    search(slipped)
+    Device.steps - scanner.steps
+  }
+
+  for after_steps in 0..=steps {
+    with Device = copy scanner {
+      var fault: Fault? = none
+      with Device = (Flicker { after_steps }) {
+        search(slipped) catch given { fault = given }
+      }
+
+      expect Device.speed == 0
+      if fault is none {
+        expect Device.position == 0 and Device.violations == []
+
+        // The gears have to be engaged too, or every count would be off by their play.
+        Device.step(:forward, 200)
+        expect Device.position == 1
+      } else if Device.violations == [] {
+        expect fault == :home_not_found
+      } else {
+        // One that met the back of the rail, and slipped off the switch, can't be told from a jam.
+        has_slipped_off =
+          Device.step.calls.last()?.args.direction == :backward and Device.position >= 0
+        expect fault == if has_slipped_off { Fault.jammed } else { Fault.home_not_found }
+        expect Device.violations == [:hit_end_of_rail]
+        expect Device.step.calls.last()?.args.speed == 200
+      }
+    }
+  }
+}
+
+test "no false reading of the switch gives a false home, wherever the carriage was left" (
+  left_at: Slack,
+  backed: Slack,
+  slack: Slack,
+  behind_home: Overrun,
+) {
+  motor = Motor { ..small_scanner.motor, behind_home, travel: 12 }
+  quirks = Quirks { starts_at: left_at, slack }
+  var scanner = Simulator(confetti, Datasheet { ..small_scanner, motor }, quirks)
+  with Device = edit scanner {
+    for _ in 0..2 * backed {
+      if Device.position > -behind_home { Device.step(:backward, 200) }
+    }
+  }
+
+  expect_no_false_home(scanner)
+}
+
+test "no false reading of the switch gives a false home, however the carriage has slipped" (
+  late_at: Slack,
+  is_backward: Bool,
+  slip: Slip,
+  slack: Slack,
+  behind_home: Overrun,
+) {
+  motor = Motor { ..small_scanner.motor, behind_home }
+  var scanner = Simulator(confetti, Datasheet { ..small_scanner, motor }, Quirks { slip, slack })
+  slipped = with Device = edit scanner {
+    var carriage = Carriage.home(motor)
+    if is_backward { carriage.move_to(50) }
+    while carriage.position != 1 + 3 * late_at {
+      carriage.step_toward(if is_backward { 0 } else { 50 })
+    }
+
+    Device.pause(1s)
+    expect carriage.move_to(if is_backward { 0 } else { 50 }) fails :late
+    carriage
+  }
+
+  expect_no_false_home(scanner, slipped)
 }
 
 test "homing stops a motor that was left turning before it reverses" {
