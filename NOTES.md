@@ -1,7 +1,7 @@
 # Notes
 
 ## Open questions
-None.
+- A false reading at the very end of the rail jams the motor, and has to be reported as `home_not_found`, while any other jam is `jammed`. If that jam slips the carriage across the switch, the two look the same. The driver goes by what the switch then says, so it may give the wrong one of those faults. On the slide scanner that can only be at a search's first creeping step, and with 1 step of rail behind home, at a later backward one too. No row is spoiled either way. Is that good enough?
 
 ## Rules that must always hold
 1. I get every row of my picture exactly once, from top to bottom.
@@ -10,7 +10,7 @@ None.
 4. No row is captured while the carriage is speeding up, slowing down or taking up the gear slack.
 5. An even patch of film comes out even, however much the sensor's cells differ.
 6. A scan holds only a few lines in memory, however long the slide or slow my computer.
-7. The motor is never asked for more than it can do, and never runs the carriage into the end of its rail, even after any number of slips within the datasheet. Only homing may touch the end, at the start speed, and in two cases: a switch that never presses, and one that's stuck pressed with the carriage closer to the far end than homing's forward limit.
+7. The motor is never asked for more than it can do, and never runs the carriage into the end of its rail, even after any number of slips within the datasheet. Only homing may touch the end, at the start speed, and in three cases: a switch that never presses, one that's stuck pressed with the carriage closer to the far end than homing's forward limit, and one false reading.
 8. However long my computer pauses between calls, every row that I get is the one that an undisturbed scan gives, and none is captured while the carriage is unsteady.
 9. From its start until it's canceled, a scan has the device to itself, even while it's done, held or failed. A calibration or scan that's refused does nothing to the scan in progress.
 10. No picture is evened out by another machine's calibration.
@@ -19,6 +19,7 @@ None.
 13. A slowed scan speeds up by exactly one stage each time that it has waited for its number of lines and has more to capture, and at no other time.
 14. Speeding up makes no difference to a scan that never slows, step for step.
 15. With noise off, dust on fewer than half of each strip's lines makes no difference to any picture.
+16. One false reading of the home switch never gives me a wrong row, or runs the carriage into the end of its rail above the start speed.
 
 ## Other rules
 - A stop is when the carriage reaches a line that there's no room for. It sets off again once the buffer is at most half full.
@@ -43,5 +44,5 @@ None.
 - A device that's in use answers `busy` before the settings or the calibration are looked at. It's free again after any cancel, start that fails, or calibration, however it ended.
 - A calibration is refused, before anything moves, by a scanner with a different serial number or datasheet. Simulators have the same serial number just when they have the same seed.
 - A scan or a calibration is refused if the rail has no room for its run-up or its braking at top speed.
-- Homing's forward limit is the rail behind home, plus the slack, plus one, which is 27 steps on the slide scanner. If the switch is still pressed by then, it fails with `home_not_found`. Gears that are much looser than their datasheet fail the same way.
+- Homing's forward limit is the rail behind home, plus the slack, plus one, which is 27 steps on the slide scanner, in each of its two passes. If the switch is still pressed by then, it fails with `home_not_found`. Gears that are much looser than their datasheet fail the same way.
 - A carriage is parked when its motor is back at home. Having come backward, the carriage itself stops short by the gear slack.

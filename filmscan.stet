@@ -223,7 +223,8 @@ pub fn Scan.advance(edit self) fails Fault uses Device {
 
   // Nothing is captured after a step that was late or jammed, and the caller is told which.
   claim before Device.capture { Device.step never failed _ }
-  claim every Device.step(_, _) failed fault { @phase() == :failed(fault) }
+  claim (old @sweep.carriage).was_misled()
+    or every Device.step(_, _) failed fault { @phase() == :failed(fault) }
   claim if fails Fault(fault) { @phase() == :failed(fault) }
 
   // Nor is anything captured by later calls, until home has been found again.

@@ -242,9 +242,9 @@ test "a fault at any moment is reported, and leaves the motor at rest and the ro
 ) {
   calibration = with Device = Simulator(confetti, small_scanner) { calibrate() }
 
-  // Homing takes 26 steps. The shortest scan then takes 724 more, and 128 captures.
+  // Homing takes 52 steps. The shortest scan then takes 724 more, and 128 captures.
   (defect, fault) = if is_jam {
-    (Defect.jam(26 + moment), Fault.jammed)
+    (Defect.jam(52 + moment), Fault.jammed)
   } else {
     (Defect.sensor_failure(moment % 128), Fault.sensor_failed)
   }
@@ -298,7 +298,7 @@ test "a jam on the way home is reported, even though the computer returned early
 }
 
 test "a fault during calibration is reported" {
-  expect scan_confetti(quirks: Quirks { defect: :jam(each(0, 50, 300)) }) fails Fault.jammed
+  expect scan_confetti(quirks: Quirks { defect: :jam(each(0, 50, 76, 352)) }) fails Fault.jammed
   expect scan_confetti(quirks: Quirks {
     defect: :sensor_failure(each(0, 47)),
   }) fails Fault.sensor_failed
@@ -956,22 +956,22 @@ fn scan_through(
   with Device = Simulator(confetti, sheet, quirks) {
     var scan = Scan.start(calibration_for(sheet), Settings { buffer_rows: 2 })
     var picture: Picture = []
-    var is_reading = true, is_on_hold = false, must_find_home = false
+    var is_reading = true, is_on_hold = false, passes_owed = 0
     for (wait, event) in events {
       for _ in 0..wait {
         (phase, steps, captures) = (scan.phase(), Device.steps, Device.captures)
         (position, speed) = (Device.position, Device.speed)
         scan.advance() catch fault {
           expect Device.speed == 0
-          if fault is :late | :jammed { must_find_home = true }
+          if fault is :late | :jammed | :home_not_found { passes_owed = 2 }
         }
 
-        if is_on_hold or must_find_home { expect Device.captures == captures }
+        if is_on_hold or passes_owed > 0 { expect Device.captures == captures }
         if is_on_hold { expect Device.speed < speed or Device.steps == steps }
         if phase is :held | :failed(_) { expect scan.phase() == phase and Device.steps == steps }
         if scan.phase() == :held { expect is_on_hold and Device.speed == 0 }
-        if position == -1 and Device.position == 0 and Device.speed > 0 { must_find_home = false }
-        expect must_find_home or Device.position >= 0
+        if position == -1 and Device.position == 0 and Device.speed > 0 { passes_owed -= 1 }
+        expect passes_owed > 0 or Device.position >= 0
         if is_reading { _ = scan.take_row_into(edit picture) }
       }
 
@@ -1000,7 +1000,10 @@ fn scan_through(
     // A pause or the jam may still be to come, and a cancel can't be resumed.
     var is_home = true
     scan.cancel() catch fault {
-      expect cancels and fault is :late | :jammed and Device.step failed fault
+      // A jam that slips it onto the switch can look like a false reading at the end of the rail.
+      is_at_end = Device.position == -sheet.motor.behind_home
+      cause = if fault == :home_not_found and is_at_end { Fault.jammed } else { fault }
+      expect cancels and cause is :late | :jammed and Device.step failed cause
       is_home = false
     }
 
@@ -1031,11 +1034,20 @@ test "on any scanner, no mix of holds, faults, slips and resumes changes the pic
       design.max_slip,
       slip % (2 * design.max_slip + 1) - design.max_slip,
     ),
-    defect: :jam(2 * (slack + 1) + jam_at),  // This is after the first homing.
+    defect: :jam(4 * (slack + 1) + jam_at),  // This is after the first homing.
   }
 
   picture = scan_through(events.map(((wait, event)) => (Wait(wait), event)), sheet, quirks, cancels)
   expect picture == if cancels { whole[..picture.size] } else { whole[..] }
+}
+
+test "a jam that slips the carriage onto the switch starts both passes over" {
+  motor = Motor { ..small_scanner.motor, behind_home: 1 }
+  sheet = Datasheet { ..small_scanner, motor, film_lines: 4 }
+  events: List<(Wait, Event)> = [(1, :go_away), (1, :resume), (40, :resume), (400, :resume)]
+  quirks = Quirks { slip: -10, defect: :jam(52 + 5) }
+  expect scan_through(events, sheet, quirks) == scan_confetti(sheet: sheet)
+  expect scan_through(events[..2], sheet, quirks, cancels: true) == []
 }
 
 test "a scan can be held or be late at any turn, even while it's finding home" {
@@ -1148,7 +1160,7 @@ test "a false reading at any step of finding home again costs one more resume at
 
 test "a jam while braking after a sensor failure still sends the scan home" {
   whole = scan_confetti()
-  with Device = Simulator(confetti, small_scanner, Quirks { slip: 10, defect: :jam(26 + 103) }) {
+  with Device = Simulator(confetti, small_scanner, Quirks { slip: 10, defect: :jam(52 + 103) }) {
     var scan = Scan.start(calibration_for(small_scanner))
     Device.capture.answer_next(Fault.sensor_failed)
     expect scan.finish() fails :jammed

@@ -194,7 +194,7 @@ LateStep is Device {
 }
 
 test "a late step ends a calibration, in homing, over a strip or on the way back" {
-  in_steps = each(5, 60, 120)
+  in_steps = each(5, 86, 146)
   with Device = Simulator(confetti, small_scanner) {
     with Device = (LateStep { in_steps }) { expect calibrate() fails Fault.late }
     expect Device.steps == in_steps - 1

@@ -163,6 +163,25 @@ test "no false reading of the switch gives a false home, however the carriage ha
   expect_no_false_home(scanner, slipped)
 }
 
+test "the second pass adds a quarter of a second to homing on the slide scanner" {
+  with Device = Simulator(confetti, quirks: Quirks { starts_at: 24 }) {
+    expect Carriage.home(slide_scanner.motor) succeeds
+    expect Device.steps == 74 + 50 and Device.elapsed == 376ms + 254ms
+  }
+}
+
+test "a jam in homing is called one, unless a false reading at the end of the rail looks the same" {
+  (after_steps, slip) = (each(0..124), each(-40, 0, 40))
+  quirks = Quirks { starts_at: 24, slip, defect: :jam(after_steps) }
+  with Device = Simulator(confetti, Datasheet { ..slide_scanner, cells: 1 }, quirks) {
+    if after_steps == 0 and slip == -40 {
+      expect Carriage.home(slide_scanner.motor) fails :home_not_found
+    } else {
+      expect Carriage.home(slide_scanner.motor) fails :jammed
+    }
+  }
+}
+
 test "homing stops a motor that was left turning before it reverses" {
   with Device = scanner_with(Quirks {}) {
     Device.step(:forward, 200)

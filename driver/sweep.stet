@@ -188,7 +188,8 @@ pub fn Sweep.advance(edit self, room: Room) -> Bool fails Fault {
   claim fails == (@phase is :failed(_))
   claim if old @phase is :failed(_) { @phase == old @phase }
   claim if fails Fault(fault) { @phase == :failed(fault) }
-  claim every Device.step(_, _) failed fault { @phase == :failed(fault) }
+  claim (old @carriage).was_misled()
+    or every Device.step(_, _) failed fault { @phase == :failed(fault) }
 
   @follow_phase(room)
 }
