@@ -805,6 +805,42 @@ test "a resumed scan waits until the buffer is at most half full" {
   }
 }
 
+// Takes no row, is held or late after 402 captures, and resumes. Returns once the scan is parked,
+// or has had time to be.
+fn Scan.resume_unread(edit self, event: Event, edit scanner: Simulator) {
+  with Device = edit scanner {
+    while Device.captures < 402 { expect @advance() succeeds }
+    if event == :hold {
+      @hold_until_held()
+    } else {
+      Device.pause(20ms)
+      expect @advance() fails :late
+    }
+
+    @resume()
+    while @phase() != :parked and Device.elapsed < 1m { expect @advance() succeeds }
+  }
+}
+
+test "a resumed scan doesn't wait for room if all of its rows fit" {
+  whole = undisturbed_preview()
+  (buffer_rows, event) = (each(2000, 709, 708), each(Event.hold, :go_away))
+  var scanner = Simulator(confetti), picture: Picture = []
+  settings = Settings { dpi: 500, buffer_rows }
+  var scan = with Device = edit scanner { Scan.start(calibration_for(slide_scanner), settings) }
+  scan.resume_unread(event, edit scanner)
+  with Device = edit scanner {
+    if buffer_rows == 708 {
+      expect scan.phase() == :waiting and scan.take_row_into(edit picture)
+      while scan.phase() != :parked and Device.elapsed < 2m { expect scan.advance() succeeds }
+    }
+
+    expect scan.phase() == :parked and scan.stops() == 0
+    expect picture + scan.take_rest() == whole and Device.violations == []
+    scan.cancel()
+  }
+}
+
 test "a scan that's at rest is held at once, unless it's parked" {
   with Device = Simulator(confetti, small_scanner) {
     with_scan(calibrate(), Settings {}, scan => {
