@@ -246,6 +246,17 @@ pub fn Scan.advance(edit self) fails Fault uses Device {
     @work_left() < (old self).work_left()
   }
 
+  // A waiting scan sets off just when the buffer is at most half full, or all its rows would fit.
+  // That's the buffer that was asked for, though a scan sets aside no more rows than it has.
+  claim if (old self).phase() == :waiting {
+    every buffer_rows: Int {
+      if @aligner.capacity == min(buffer_rows, @height()) {
+        has_room = 2 * @aligner.waiting() <= buffer_rows or @height() - @rows_taken() <= buffer_rows
+        @phase() == if has_room { :running } else { :waiting }
+      }
+    }
+  }
+
   // It speeds up just when it has waited for its number of lines, and has more to capture.
   claim (@sweep.pace.level > old @sweep.pace.level)
     == (old @sweep.captured < @sweep.captured < @sweep.lines
