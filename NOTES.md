@@ -20,14 +20,15 @@
 14. Speeding up makes no difference to a scan that never slows, step for step.
 15. With noise off, dust on fewer than half of each strip's lines makes no difference to any picture.
 16. One false reading of the home switch never gives me a wrong row, or runs the carriage into the end of its rail above the start speed.
+17. A scan never waits for room when every row that's still to come would fit.
 
 ## Other rules
-- A stop is when the carriage reaches a line that there's no room for. It sets off again once the buffer is at most half full.
+- A stop is when the carriage reaches a line that there's no room for. It sets off again once the buffer that I asked for is at most half full, or has room for every row that's still to come.
 - Stops are frequent when three at one speed fall within 200 rows of the picture, with any buffer. The scan then drops halfway down the motor's ramp, but never below the start speed. On the simulated slide scanner that takes off 25% to 45% of the speed. A motor that reaches top speed in one step drops straight to its start speed.
 - A slowed scan waits for 200 captured lines since its latest stop or change of speed, at any resolution, and then undoes one slowing. It reports the new speed at once, and captures its next line at it. A hold or a fault neither restarts that count nor adds to it.
 - The number of lines doubles whenever a scan slows and its previous change of speed was upward, and never comes down. Each new scan starts at full speed, and with 200.
 - Frequent stops at the start speed aren't a slowing, even on a motor whose ramp is so gentle that several of its levels have that speed.
-- To speed up, the carriage brakes, takes a new run-up and sets off as after a stop, once the buffer is at most half full. That doesn't count as a stop, and earlier stops don't count against the new speed.
+- To speed up, the carriage brakes, takes a new run-up and sets off as after a stop. That doesn't count as a stop, and earlier stops don't count against the new speed.
 - Each line gets one flash of the lamp, which is the same at any speed.
 - A lower resolution uses every nth cell and line, without averaging, and rounds the picture's size up. It's refused unless n divides the gap between the color rows.
 - An area is given in the sensor's own cells and lines, and is refused if it's empty or partly off the slide.

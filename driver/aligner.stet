@@ -101,7 +101,8 @@ pub fn Aligner.waiting(self) -> Int { max(@captures - 2 * @gap, 0) - @delivered 
 
 pub fn Aligner.room(self) -> Room {
   if @waiting() == @capacity { return :full }
-  if @waiting() > @capacity / 2 { :little } else { :plenty }
+  rest_fits = @rows - @delivered <= @capacity
+  if rest_fits or @waiting() <= @capacity / 2 { :plenty } else { :little }
 }
 
 // Reads the latest capture from the sensor, and files each color under the row that it saw.

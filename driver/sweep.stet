@@ -10,7 +10,8 @@ import ./pace { Pace }
 import ./ramp
 
 // How much of the buffer is free. A running carriage needs only a little, but one that has stopped
-// waits for plenty, or it would have to stop again at once.
+// waits for plenty, or it would have to stop again at once. Plenty is half the buffer, or enough
+// for every row that's still to come.
 pub type Room = full | little | plenty
 
 pub type Phase =
