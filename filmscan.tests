@@ -1208,6 +1208,73 @@ test "a jam while braking after a sensor failure still sends the scan home" {
   }
 }
 
+// Lets time pass inside the driver's calls, where a test has no way to pause.
+type SlowScanner {
+  scanner: Simulator,
+  sheet: Datasheet = slide_scanner,
+  sensor_dies_after: Int? = none,  // From this many captures on, each times out.
+  timeout: Duration = 1ms,
+}
+
+SlowScanner is Device {
+  fn datasheet(self) -> Datasheet { @sheet }
+  fn serial_number(self) -> Int { 1 }
+  fn is_behind_home(self) -> Bool { @scanner.position < 0 }
+
+  fn reserve(edit self) -> Bool {
+    with Device = edit @scanner { Device.reserve() }
+  }
+
+  fn release(edit self) {
+    with Device = edit @scanner { Device.release() }
+  }
+
+  fn rest(edit self) {
+    with Device = edit @scanner { Device.rest() }
+  }
+
+  fn capture(edit self) fails Fault {
+    if @scanner.captures == @sensor_dies_after {
+      @scanner.pause(@timeout)
+      fail Fault.sensor_failed
+    }
+
+    with Device = edit @scanner { Device.capture() }
+  }
+
+  fn step(edit self, direction: Direction, speed: PositiveFigure) fails Fault {
+    with Device = edit @scanner { Device.step(direction, speed) }
+  }
+
+  fn read_out(edit self, color: Color, edit readings: [u16]) {
+    with Device = edit @scanner { Device.read_out(color, edit readings) }
+  }
+}
+
+test "a sensor that takes 1 ms to fail is named, and the resumed scan finds home first" {
+  whole = undisturbed_slide()
+  scanner = Simulator(confetti, quirks: Quirks { slip: each(0, -40) })
+  with Device = (SlowScanner { scanner, sensor_dies_after: 1000 }) {
+    var scan = Scan.start(calibration_for(slide_scanner)), picture = scan.take_rows(984)
+    expect scan.finish() fails :sensor_failed
+    for _ in 0..3 { expect scan.advance() fails :sensor_failed }
+    expect scan.rows_taken() == 984 and Device.scanner.speed == 0
+
+    Device.sensor_dies_after = none
+    scan.resume()
+    expect scan.phase() == :homing
+    expect picture + scan.take_rest() == whole and Device.scanner.violations == []
+    scan.cancel()
+  }
+}
+
+test "a sensor that takes 1 ms to fail is named by a calibration" {
+  with Device = (SlowScanner { scanner: Simulator(confetti), sensor_dies_after: 0 }) {
+    expect calibrate() fails Fault.sensor_failed
+    expect Device.scanner.violations == [] and Device.reserve()
+  }
+}
+
 // A computer that lags takes rows only while the scan is waiting.
 data Lag { after_row: Int = 0, until_stop: Int }
 
