@@ -11,7 +11,7 @@ import ./driver/ramp
 import ./driver/reservation { Reservation, holds_device }
 import ./driver/settings { Plan, covers }
 import ./driver/stagger
-import ./driver/sweep { Sweep, was_captured_at }
+import ./driver/sweep { Sweep, sensor_is_to_blame, was_captured_at }
 
 pub type Area = settings.Area
 pub type BadCell = calibration.BadCell
@@ -227,7 +227,10 @@ pub fn Scan.advance(edit self) fails Fault uses Device {
     or every Device.step(_, _) failed fault { @phase() == :failed(fault) }
   claim if fails Fault(fault) { @phase() == :failed(fault) }
 
-  // Nor is anything captured by later calls, until home has been found again.
+  // A late step never hides a failure of the sensor.
+  claim if sensor_is_to_blame() { fails Fault.sensor_failed }
+
+  // After a step has failed, later calls capture nothing until home has been found again.
   claim if Device.step failed _ { @sweep.carriage.is_lost() }
   claim if (old @sweep.carriage).is_lost() { Device.capture never called }
 

@@ -5,7 +5,7 @@ import ./carriage { Carriage }
 import ./median { follows_majority, is_half_clipped, is_median, median_of }
 import ./reservation { Reservation, holds_device }
 import ./stagger
-import ./sweep { Sweep, was_captured_at }
+import ./sweep { Sweep, sensor_is_to_blame, was_captured_at }
 
 pub data CellLevels { dark: u16, white: u16 } where dark < white
 
@@ -66,6 +66,9 @@ pub fn calibrate() -> Calibration fails Fault | BadCell {
   claim Device.reserve.calls.size == 1
   claim Device.release.calls.size == Int(Device.reserve returned true)
   claim if Device.reserve returned false { fails Fault.busy }
+
+  // A late step never hides a failure of the sensor.
+  claim if sensor_is_to_blame() { fails Fault.sensor_failed }
 
   // It only blames a cell that the strips showed to have that defect.
   claim if fails BadCell.saturated(color, x) {

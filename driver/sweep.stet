@@ -100,6 +100,11 @@ pub spec fn was_captured_at(position: Int) -> Bool {
   last Carriage.capture(over) returned _ and over.position == position
 }
 
+// Whether the sensor has failed, and the motor has been no worse than late.
+pub spec fn sensor_is_to_blame() -> Bool {
+  Device.capture failed :sensor_failed and every Device.step(_, _) failed fault { fault == :late }
+}
+
 // Homes the carriage, once it's sure that the whole trip fits on the rail.
 pub fn Sweep.start(motor: Motor, first_at: Int, pitch: Size, lines: Size) -> Sweep fails Fault {
   require pitch > 0, lines > 0
