@@ -221,9 +221,11 @@ pub fn Scan.advance(edit self) fails Fault uses Device {
   claim if had_failed { @phase() == (old self).phase() }
   claim if had_failed { Device.step never called and Device.capture never called }
 
-  // Nothing is captured after a step that was late or jammed, and the caller is told which.
+  // Nothing is captured after a step that was late or jammed, and the caller is told which, unless
+  // the switch or the sensor brought it about.
   claim before Device.capture { Device.step never failed _ }
   claim (old @sweep.carriage).was_misled()
+    or (Device.capture failed _ and Device.step failed :late)
     or every Device.step(_, _) failed fault { @phase() == :failed(fault) }
   claim if fails Fault(fault) { @phase() == :failed(fault) }
 

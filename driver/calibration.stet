@@ -153,8 +153,9 @@ fn measure_strip(sheet: Datasheet, strip_at: Int) -> List<List<u16>> fails Fault
   claim never uses Device.release
   claim before Sweep.start(motor, _, _, _) { motor == sheet.motor }
 
-  // A step that's late or jammed isn't passed over.
-  claim if succeeds { Device.step never failed _ }
+  // No fault is passed over, and a late step doesn't hide the sensor's.
+  claim if succeeds { Device.step never failed _ and Device.capture never failed _ }
+  claim if sensor_is_to_blame() { fails Fault.sensor_failed }
 
   // It ends parked, since the next homing would stop a moving carriage dead.
   claim Carriage.home.calls.size <= 1
@@ -203,7 +204,7 @@ fn measure_strip(sheet: Datasheet, strip_at: Int) -> List<List<u16>> fails Fault
       last Sweep.advance(ended, _) returned _ and ended.phase == :parked
     }
 
-    invariant Device.step never failed _
+    invariant Device.step never failed _ and Device.capture never failed _
     invariant not sweep.is_on_hold()
     invariant sweep.first_at == strip_at and sweep.pitch == sheet.steps_per_line
     invariant every color: Color {

@@ -149,7 +149,7 @@ pub fn Sweep.advance(edit self, room: Room) -> Bool fails Fault {
   }
 
   claim before Device.step(_, _) { Device.step never called or Device.capture failed _ }
-  claim if succeeds { Device.step never failed _ }
+  claim if succeeds { Device.step never failed _ and Device.capture never failed _ }
   claim if fails and old @phase is not :failed(_) { @carriage.level == 0 or Device.step failed _ }
   claim @first_at == old @first_at and @pitch == old @pitch and @lines == old @lines
   claim @carriage.motor == old @carriage.motor
@@ -194,7 +194,9 @@ pub fn Sweep.advance(edit self, room: Room) -> Bool fails Fault {
   claim fails == (@phase is :failed(_))
   claim if old @phase is :failed(_) { @phase == old @phase }
   claim if fails Fault(fault) { @phase == :failed(fault) }
+  claim if sensor_is_to_blame() { @phase == :failed(:sensor_failed) }
   claim (old @carriage).was_misled()
+    or (Device.capture failed _ and Device.step failed :late)
     or every Device.step(_, _) failed fault { @phase == :failed(fault) }
 
   @follow_phase(room)
@@ -282,7 +284,10 @@ fn Sweep.run(edit self, room: Room) -> Bool fails Fault {
 
   @carriage.capture() catch fault {
     @phase = :failed(fault)
-    @carriage.brake()
+
+    // A sensor that's slow to fail makes braking late. The carriage remembers that it may have
+    // slipped.
+    @carriage.brake() catch :late {}
     fail fault
   }
 
