@@ -613,11 +613,19 @@ test "a start, a calibration or a cancel that fails leaves the device free" {
   }
 }
 
-// Lets several tasks use one simulator.
-shared type SharedScanner { scanner: Simulator, serial_number: Int = 1 }
+// Lets tasks and closures use one simulator, and lets time pass inside the driver's calls.
+shared type SharedScanner {
+  scanner: Simulator,
+  sheet: Datasheet = small_scanner,
+  serial_number: Int = 1,
+  sensor_dies_after: Int? = none,  // From this many captures on, each takes 1 ms and fails.
+  away_after_steps: Int? = none,
+}
+
+fn SharedScanner.pause(edit self, time: Duration) { @scanner.pause(time) }
 
 SharedScanner is Device {
-  fn datasheet(self) -> Datasheet { small_scanner }
+  fn datasheet(self) -> Datasheet { @sheet }
   fn serial_number(self) -> Int { @serial_number }
   fn is_behind_home(self) -> Bool { @scanner.position < 0 }
 
@@ -634,10 +642,16 @@ SharedScanner is Device {
   }
 
   fn capture(edit self) fails Fault {
+    if @scanner.captures == @sensor_dies_after {
+      @scanner.pause(1ms)
+      fail Fault.sensor_failed
+    }
+
     with Device = edit @scanner { Device.capture() }
   }
 
   fn step(edit self, direction: Direction, speed: PositiveFigure) fails Fault {
+    if @scanner.steps == @away_after_steps { @scanner.pause(20ms) }
     with Device = edit @scanner { Device.step(direction, speed) }
   }
 
@@ -1208,53 +1222,10 @@ test "a jam while braking after a sensor failure still sends the scan home" {
   }
 }
 
-// Lets time pass inside the driver's calls, where a test has no way to pause.
-type SlowScanner {
-  scanner: Simulator,
-  sheet: Datasheet = slide_scanner,
-  sensor_dies_after: Int? = none,  // From this many captures on, each times out.
-  timeout: Duration = 1ms,
-}
-
-SlowScanner is Device {
-  fn datasheet(self) -> Datasheet { @sheet }
-  fn serial_number(self) -> Int { 1 }
-  fn is_behind_home(self) -> Bool { @scanner.position < 0 }
-
-  fn reserve(edit self) -> Bool {
-    with Device = edit @scanner { Device.reserve() }
-  }
-
-  fn release(edit self) {
-    with Device = edit @scanner { Device.release() }
-  }
-
-  fn rest(edit self) {
-    with Device = edit @scanner { Device.rest() }
-  }
-
-  fn capture(edit self) fails Fault {
-    if @scanner.captures == @sensor_dies_after {
-      @scanner.pause(@timeout)
-      fail Fault.sensor_failed
-    }
-
-    with Device = edit @scanner { Device.capture() }
-  }
-
-  fn step(edit self, direction: Direction, speed: PositiveFigure) fails Fault {
-    with Device = edit @scanner { Device.step(direction, speed) }
-  }
-
-  fn read_out(edit self, color: Color, edit readings: [u16]) {
-    with Device = edit @scanner { Device.read_out(color, edit readings) }
-  }
-}
-
 test "a sensor that takes 1 ms to fail is named, and the resumed scan finds home first" {
   whole = undisturbed_slide()
   scanner = Simulator(confetti, quirks: Quirks { slip: each(0, -40) })
-  with Device = (SlowScanner { scanner, sensor_dies_after: 1000 }) {
+  with Device = (SharedScanner { scanner, sheet: slide_scanner, sensor_dies_after: 1000 }) {
     var scan = Scan.start(calibration_for(slide_scanner)), picture = scan.take_rows(984)
     expect scan.finish() fails :sensor_failed
     for _ in 0..3 { expect scan.advance() fails :sensor_failed }
@@ -1269,8 +1240,49 @@ test "a sensor that takes 1 ms to fail is named, and the resumed scan finds home
 }
 
 test "a sensor that takes 1 ms to fail is named by a calibration" {
-  with Device = (SlowScanner { scanner: Simulator(confetti), sensor_dies_after: 0 }) {
+  scanner = Simulator(confetti)
+  with Device = (SharedScanner { scanner, sheet: slide_scanner, sensor_dies_after: 0 }) {
     expect calibrate() fails Fault.sensor_failed
+    expect Device.scanner.violations == [] and Device.reserve()
+  }
+}
+
+test "work that takes 1 ms to end gets its own outcome, and the carriage gets home" {
+  (slip, is_full) = (each(0, 40, -40), each(true, false))
+  scanner = Simulator(confetti, narrow_scanner, Quirks { slip })
+  with Device = (SharedScanner { scanner, sheet: narrow_scanner }) {
+    outcome = with_scan(calibration_for(narrow_scanner), Settings {}, scan => {
+      picture = scan.take_rows(5001)
+      Device.pause(1ms)
+      if is_full { fail DiskFull {} }
+      "{picture.size} rows"
+    }) catch DiskFull(_) {
+      "disk full"
+    }
+
+    expect outcome == if is_full { "disk full" } else { "5001 rows" }
+    expect Device.scanner.speed == 0 and Device.scanner.position == 0
+    expect Device.scanner.violations == [] and Device.reserve()
+  }
+}
+
+test "a jam or a second late step on the way home from slow work is reported" {
+  (fault, is_full) = (each(Fault.jammed, :late), each(true, false))
+
+  // Homing takes 100 steps, and the 5,001st row is 20,564 steps out.
+  after_steps = 100 + 20_564 + 999
+  defect: Defect? = if fault == :jammed { :jam(after_steps) } else { none }
+  scanner = Simulator(confetti, narrow_scanner, Quirks { defect })
+  away_after_steps: Int? = if fault == :late { after_steps } else { none }
+  with Device = (SharedScanner { scanner, sheet: narrow_scanner, away_after_steps }) {
+    expect with_scan(calibration_for(narrow_scanner), Settings {}, scan => {
+      _ = scan.take_rows(5001)
+      expect Device.scanner.steps == after_steps - 999
+      Device.pause(1ms)
+      if is_full { fail DiskFull {} }
+    }) fails Fault(given) and given == fault
+
+    expect Device.scanner.speed == 0 and Device.scanner.position > 19_000
     expect Device.scanner.violations == [] and Device.reserve()
   }
 }
