@@ -623,6 +623,7 @@ shared type SharedScanner {
 }
 
 fn SharedScanner.pause(edit self, time: Duration) { @scanner.pause(time) }
+fn SharedScanner.go_away_in(edit self, steps: Int) { @away_after_steps = @scanner.steps + steps }
 
 SharedScanner is Device {
   fn datasheet(self) -> Datasheet { @sheet }
@@ -1284,6 +1285,55 @@ test "a jam or a second late step on the way home from slow work is reported" {
 
     expect Device.scanner.speed == 0 and Device.scanner.position > 19_000
     expect Device.scanner.violations == [] and Device.reserve()
+  }
+}
+
+type Slip = Int where -10 <= it <= 10
+type LastAct = nothing | hold | resume_after_pause
+
+test "however work ends, one late step on the way home costs neither its outcome nor the trip" (
+  turns: Turns,
+  reads: Bool,
+  last_act: LastAct,
+  more_turns: Medium,
+  away_in: Wait,
+  slip: Slip,
+  is_full: Bool,
+) {
+  scanner = Simulator(confetti, small_scanner, Quirks { slip })
+  with Device = (SharedScanner { scanner }) {
+    outcome = with_scan(calibration_for(small_scanner), Settings {}, scan => {
+      scan.take_turns(turns, reads)
+      if last_act == :hold { scan.hold() }
+      if last_act == :resume_after_pause {
+        Device.pause(1s)
+        scan.advance() catch :late { scan.resume() }
+      }
+
+      scan.take_turns(more_turns, reads)
+      Device.go_away_in(each(0, away_in))
+      if is_full { fail DiskFull {} }
+      "done"
+    }) catch DiskFull(_) {
+      "disk full"
+    }
+
+    expect outcome == if is_full { "disk full" } else { "done" }
+    expect Device.scanner.speed == 0 and 0 <= Device.scanner.position <= small_scanner.motor.slack
+    expect Device.scanner.violations == [] and Device.reserve()
+  }
+}
+
+test "a lent scan that has already failed leaves the carriage where it is" {
+  is_full = each(true, false)
+  with Device =
+      (SharedScanner { scanner: Simulator(confetti, small_scanner), away_after_steps: 200 }) {
+    expect with_scan(calibration_for(small_scanner), Settings {}, scan => {
+      expect scan.finish() fails :late
+      if is_full { fail DiskFull {} }
+    }) fails Fault.late
+
+    expect Device.scanner.steps == 200 and Device.reserve()
   }
 }
 
