@@ -37,6 +37,7 @@
 - A dead cell is never painted over. The calibration fails, and names it.
 - A step is late if the motor is turning and the computer has been away for longer than that step takes, which is 1/speed. Exactly that long is in time, and pauses with no step between them add up. A late step isn't taken.
 - A hardware fault or a late step leaves the motor at rest where it is. It ends a calibration, a start or a cancel for good, and a scan until it's resumed. Meanwhile, rows that were finished can still be taken, and canceling that scan fails with the same fault.
+- The trip home after my work has ended rides out its own first late step, however many the work met and resumed from.
 - A jam while braking after a sensor failure is reported as `jammed`, though a late step there isn't reported.
 - A scan whose motor is already at rest is `held` as soon as I ask. One that brakes to rest just as it gets home is `held` too, and parks when it's resumed.
 - A resumed scan sets off as after a stop, even if it hadn't finished braking. Neither a hold nor a fault counts as a stop, or toward slowing down.

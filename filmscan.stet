@@ -6,7 +6,7 @@ pub module
 import ./device { Color, Datasheet, Device, Fault }
 import ./driver/aligner { Aligner }
 import ./driver/calibration
-import ./driver/carriage { Carriage }
+import ./driver/carriage { Carriage, failed_steps }
 import ./driver/ramp
 import ./driver/reservation { Reservation, holds_device }
 import ./driver/settings { Plan, covers }
@@ -28,24 +28,26 @@ pub fn calibrate() -> Calibration fails BadCell | Fault uses Device { calibratio
 // The resolutions that a scanner can scan at, in dpi, from the highest down.
 pub fn resolutions(sheet: Datasheet) -> List<Int> { settings.resolutions(sheet) }
 
-// Starts a scan, and lends it to `work`. If that returns early or fails, the scan is canceled. A
-// fault of the hardware is always reported, even in place of a failure of `work`.
+// Starts a scan, and lends it to `work`. If that returns early or fails, the scan is canceled.
+// Work takes time to end, so one late step on the way home is ridden out. Any other fault is
+// reported, even in place of a failure of `work`.
 pub fn with_scan<T: Owned, E>(
   calibration: Calibration,
   settings: Settings,
   work: fn(edit Scan) -> T fails E | Fault,
 ) -> T fails BadSettings | Fault | E uses Device {
   // However the work ends, the scan is canceled, and a fault on the way home is what's reported.
-  claim Scan.cancel.calls.size == Int(Scan.start returned _) except [work]
-  claim every Scan.cancel(_) failed fault { fails Fault(given) and given == fault } except [work]
+  claim Scan.end.calls.size == Int(Scan.start returned _) except [work]
+  claim every Scan.end(_, _) failed fault { fails Fault(given) and given == fault } except [work]
+  claim before Scan.end(_, rides_out_late) { rides_out_late } except [work]
 
   var scan = Scan.start(calibration, settings)
   outcome = work(edit scan) catch problem {
-    scan.cancel()
+    scan.end(rides_out_late: true)
     fail problem
   }
 
-  scan.cancel()
+  scan.end(rides_out_late: true)
   outcome
 }
 
@@ -348,18 +350,34 @@ fn hand_over<E>(row: Row, receive: fn(Row) fails E) fails E { receive(row) }
 // The device is then free, even if this fails. A scan that has failed only goes home if it has been
 // resumed.
 pub fn Scan.cancel(take self) fails Fault uses Device {
-  claim never uses Device.capture
-  claim never uses Device.step except [Carriage.step]
-  claim never uses Device.rest except [Carriage.rest]
-  claim if succeeds {
-    any Sweep.cancel(canceled) returned _ { is_home(canceled.carriage) }
-  }
+  claim never uses Device except [Scan.end]
+  claim Scan.end.calls.size == 1 and succeeds == (Scan.end returned _)
 
   // A step that's late or jammed isn't passed over.
   claim if succeeds { Device.step never failed _ }
 
+  @end(rides_out_late: false)
+}
+
+fn Scan.end(take self, rides_out_late: Bool) fails Fault {
+  claim never uses Device.capture
+  claim never uses Device.step except [Carriage.step]
+  claim never uses Device.rest except [Carriage.rest]
+  claim if succeeds {
+    any Sweep.cancel(canceled, _) returned _ { is_home(canceled.carriage) }
+  }
+
+  // It passes over one late step if it's asked to, and never any other step that fails.
+  claim if succeeds {
+    failed_steps(Device.step.calls) == Int(rides_out_late and Device.step failed :late)
+  }
+
+  claim if rides_out_late and fails Fault.late and (old self).phase() is not :failed(_) {
+    failed_steps(Device.step.calls) == 2
+  }
+
   // It neither moves nor frees another machine.
-  claim before Sweep.cancel(_) { is_machine_of((old @aligner).calibration) }
+  claim before Sweep.cancel(_, _) { is_machine_of((old @aligner).calibration) }
   claim before Device.release { is_machine_of((old @aligner).calibration) }
 
   // It frees the device however it ends, but not until it has finished with the motor.
@@ -368,7 +386,7 @@ pub fn Scan.cancel(take self) fails Fault uses Device {
   claim before Device.rest { Device.release never called }
 
   @check_machine()
-  @sweep.cancel() catch fault {
+  @sweep.cancel(rides_out_late) catch fault {
     Scan { .. } = take self
     Device.release()
     fail fault

@@ -139,14 +139,25 @@ pub fn Carriage.home(motor: Motor) -> Carriage fails Fault {
 // Whether the count may be wrong, because home has yet to be found.
 pub fn Carriage.is_lost(self) -> Bool { @homing != :found }
 
+pub spec fn failed_steps(calls: [CallOf<Device.step>]) -> Int {
+  calls.count(call => call.result is none)
+}
+
 // Returns once the motor is at rest at home, which it finds first if it has to.
 pub fn Carriage.go_home(edit self) fails Fault {
   claim @motor == old @motor
   claim if succeeds { not @is_lost() and @rests_at(0) }
-  claim if succeeds { Device.step never failed _ }
+  claim if succeeds {
+    Device.step never failed _ and failed_steps(Device.step.calls) == 0
+  }
+
+  claim if fails Fault.late {
+    Device.step failed :late and failed_steps(Device.step.calls) == 1
+  }
 
   while @is_lost() {
     decreases @moves_to_find_home()
+    invariant failed_steps(Device.step.calls) == 0
     invariant Device.step never failed _
     invariant @motor == old @motor
 
@@ -376,6 +387,7 @@ pub fn Carriage.move_to(edit self, mark: Int) fails Fault {
   while not @rests_at(mark) {
     decreases @moves_to(mark)
     invariant not @is_lost()
+    invariant failed_steps(Device.step.calls) == 0
 
     @step_toward(mark)
   }

@@ -217,17 +217,25 @@ fn next_leg(carriage: Carriage, lines_left: Int) -> Phase {
 }
 
 // Cuts the sweep short at the lines that it has, and returns once the carriage is home.
-pub fn Sweep.cancel(edit self) fails Fault {
+pub fn Sweep.cancel(edit self, rides_out_late: Bool) fails Fault {
   claim if succeeds { @phase == :parked }
 
   if @phase is :failed(fault) { fail fault }
   @lines = @captured
-  @carriage.go_home() catch fault {
+  bring_home(edit @carriage, rides_out_late) catch fault {
     @phase = :failed(fault)
     fail fault
   }
 
   @phase = :parked
+}
+
+// If it rides out a late step, which it does once at most, it finds home as a resumed sweep does.
+fn bring_home(edit carriage: Carriage, rides_out_late: Bool) fails Fault {
+  carriage.go_home() catch :late {
+    if not rides_out_late { fail Fault.late }
+    carriage.go_home()
+  }
 }
 
 fn Sweep.follow_phase(edit self, room: Room) -> Bool fails Fault {
