@@ -1,71 +1,11 @@
 import sim
 import tasks
 import ./device { Color, Direction, Motor, PositiveFigure }
-import ./fixtures { Flicker, confetti, small_scanner }
 import ./simulator { Defect, Quirks, Simulator, slide_scanner }
-
-// Each row's three lines.
-type Picture = List<List<List<u16>>>
-
-// `top` is the index of the picture's first row.
-fn Scan.take_row_into(edit self, edit picture: Picture, top: Int = 0) -> Bool {
-  @take_row(row => {
-    expect row.index == top + picture.size
-    picture.push([copy row.red, copy row.green, copy row.blue])
-  })
-}
-
-// Runs a scan to its end. After each row, the computer is busy for the next of `delays` turns.
-fn Scan.finish(edit self, delays: [u8] = []) -> Picture {
-  var picture: Picture = [], busy_for = 0
-  while not @is_done() {
-    @advance()
-    if busy_for > 0 {
-      busy_for -= 1
-    } else if @take_row_into(edit picture) and not delays.is_empty() {
-      busy_for = delays[picture.size % delays.size]
-    }
-  }
-
-  picture
-}
-
-fn scan_with(calibration: Calibration, delays: [u8] = []) -> Picture {
-  with_scan(calibration, Settings {}, scan => scan.finish(delays))
-}
-
-fn scan_confetti(
-  settings: Settings = Settings {},
-  delays: [u8] = [],
-  sheet: Datasheet = small_scanner,
-  quirks: Quirks = Quirks {},
-) -> Picture {
-  with Device = Simulator(confetti, sheet, quirks) {
-    with_scan(calibrate(), settings, scan => {
-      picture = scan.finish(delays)
-      expect picture.size == scan.height() and picture[0][0].size == scan.width()
-      expect Device.violations == [] and Device.speed == 0
-
-      // The motor has come back to home, and the carriage trails it by the slack.
-      expect Device.position == (quirks.slack else sheet.motor.slack)
-      picture
-    })
-  }
-}
-
-// How far the worst sample is from the film itself, out of 65,535. Rounding accounts for up to 3.
-fn worst_error(picture: Picture, left: Int = 0, top: Int = 0, stride: Int = 1) -> Int {
-  var worst = 0
-  for y, row in picture {
-    for color in Color.all {
-      for x, shade in row[Int(color)] {
-        worst =
-          max(worst, (Int(shade) - confetti(left + x * stride, top + y * stride, color)).abs())
-      }
-    }
-  }
-
-  worst
+import ./fixtures { Flicker, confetti, small_scanner }
+import ./tests/helpers {
+  Picture, calibration_for, finish, hold_until_held, scan_confetti, scan_with, take_rest,
+  take_row_into, take_rows, take_turns, undisturbed_preview, undisturbed_slide, worst_error,
 }
 
 test "a scan shows what's on the film" {
@@ -98,7 +38,7 @@ test "a row that the computer fails to receive is offered again" {
     with_scan(calibrate(), Settings {}, scan => {
       for _ in 0..200 { scan.advance() }
       expect scan.take_row(_ => fail Fault.jammed) fails :jammed
-      expect scan.finish() == scan_confetti()
+      expect finish(edit scan) == scan_confetti()
     })
   }
 }
@@ -181,15 +121,6 @@ test "no turn takes more than one step, from the first run-up to parking" (delay
 type Turns = Int where 0 <= it <= 700
 type DiskFull {}
 
-fn Scan.take_turns(edit self, turns: Turns, reads: Bool) {
-  for _ in 0..turns {
-    @advance()
-    if reads {
-      _ = @take_row(_ => {})
-    }
-  }
-}
-
 test "the computer can give up or fail at any moment, and the next scan is unharmed" (
   turns: Turns,
   reads: Bool,
@@ -197,10 +128,10 @@ test "the computer can give up or fail at any moment, and the next scan is unhar
   with Device = Simulator(confetti, small_scanner) {
     calibration = calibrate()
     if each(true, false) {
-      with_scan(calibration, Settings {}, scan => scan.take_turns(turns, reads))
+      with_scan(calibration, Settings {}, scan => take_turns(edit scan, turns, reads))
     } else {
       expect with_scan(calibration, Settings {}, scan => {
-        scan.take_turns(turns, reads)
+        take_turns(edit scan, turns, reads)
         fail DiskFull {}
       }) fails DiskFull {}
     }
@@ -224,7 +155,7 @@ test "a fault ends the scan with the motor at rest, and spoils no row" {
 
     // The defect has passed, but the scan doesn't go on.
     steps = Device.steps
-    while scan.take_row_into(edit picture) {}
+    while take_row_into(edit scan, edit picture) {}
     expect scan.advance() fails _
     expect not scan.is_done() and Device.steps == steps
     expect scan.cancel() fails _
@@ -254,11 +185,11 @@ test "a fault at any moment is reported, and leaves the motor at rest and the ro
     while not scan.is_done() {
       scan.advance() catch _ { break }
       turn += 1
-      if turn % delay == 0 { _ = scan.take_row_into(edit picture) }
+      if turn % delay == 0 { _ = take_row_into(edit scan, edit picture) }
     }
 
     expect scan.phase() == :failed(fault) and Device.speed == 0 and Device.violations == []
-    while scan.take_row_into(edit picture) {}
+    while take_row_into(edit scan, edit picture) {}
     captured = Device.captures - Int(not is_jam)
     expect not scan.is_done()
     expect scan.cancel() fails _
@@ -314,7 +245,7 @@ fn scan_for_computer(time_per_row: Duration) -> Pacing {
       var picture: Picture = [], ready_at = 0s
       while not scan.is_done() {
         scan.advance()
-        if Device.elapsed >= ready_at and scan.take_row_into(edit picture) {
+        if Device.elapsed >= ready_at and take_row_into(edit scan, edit picture) {
           ready_at = Device.elapsed + time_per_row
         }
       }
@@ -409,26 +340,12 @@ test "on any scanner, an interrupted scan matches an uninterrupted one and the f
   expect worst_error(picture, left, top, stride) <= 3
 }
 
-fn undisturbed_slide() -> Picture { scan_confetti(sheet: slide_scanner) }
-
-// Takes each row as soon as it's ready, until it has `count` of them. None of that may fail.
-fn Scan.take_rows(edit self, count: Int) -> Picture {
-  top = @rows_taken()
-  var picture: Picture = []
-  while picture.size < count {
-    expect @advance() succeeds
-    _ = @take_row_into(edit picture, top)
-  }
-
-  picture
-}
-
 test "a pause at speed ends the scan, and a new one can pick up where it left off" {
   whole = undisturbed_slide()
   with Device = Simulator(confetti, slide_scanner) {
     calibration = calibrate()
     var scan = Scan.start(calibration)
-    expect scan.take_rows(100) == whole[..100]
+    expect take_rows(edit scan, 100) == whole[..100]
     for time in each([20ms, 0s], [501us, 0s], [300us, 300us]) { Device.pause(time) }
 
     (steps, captures) = (Device.steps, Device.captures)
@@ -439,7 +356,7 @@ test "a pause at speed ends the scan, and a new one can pick up where it left of
     expect scan.cancel() fails :late
 
     area = Area { left: 0, top: 100, width: slide_scanner.cells, height: 5570 }
-    expect with_scan(calibration, Settings { area }, rest => rest.finish()) == whole[100..]
+    expect with_scan(calibration, Settings { area }, rest => finish(edit rest)) == whole[100..]
     expect whole.size == 5670 and Device.violations == []
   }
 }
@@ -449,7 +366,7 @@ test "a computer that's away for just one step's time after every row disturbs n
     var scan = Scan.start(calibrate()), picture: Picture = []
     while not scan.is_done() {
       expect scan.advance() succeeds
-      if scan.take_row_into(edit picture) { Device.pause(500us) }
+      if take_row_into(edit scan, edit picture) { Device.pause(500us) }
     }
 
     expect scan.stops() == 0 and Device.violations == []
@@ -463,7 +380,7 @@ test "a long pause is harmless while the carriage waits for room" {
     var scan = Scan.start(calibrate())
     while scan.stops() == 0 or scan.phase() != :waiting { expect scan.advance() succeeds }
     Device.pause(10s)
-    picture = scan.take_rows(5670)
+    picture = take_rows(edit scan, 5670)
     scan.cancel()
     expect picture == undisturbed_slide() and Device.violations == []
   }
@@ -472,7 +389,7 @@ test "a long pause is harmless while the carriage waits for room" {
 test "a pause at speed ends a cancel" {
   with Device = Simulator(confetti, small_scanner) {
     var scan = Scan.start(calibrate())
-    _ = scan.take_rows(10)
+    _ = take_rows(edit scan, 10)
     steps = Device.steps
     Device.pause(20ms)
     expect scan.cancel() fails :late
@@ -527,7 +444,7 @@ test "the computer may be away for as long as a step takes, and any longer spoil
         expect scan.advance() succeeds
       }
 
-      if turn % delay == 0 { _ = scan.take_row_into(edit picture) }
+      if turn % delay == 0 { _ = take_row_into(edit scan, edit picture) }
     }
 
     expect scan.is_done() == not is_late and Device.violations == []
@@ -542,14 +459,14 @@ test "a scan has the device to itself until it's canceled, even once it's done" 
   with Device = Simulator(confetti, slide_scanner) {
     calibration = calibrate()
     var scan = Scan.start(calibration)
-    expect scan.take_rows(100) == whole[..100]
+    expect take_rows(edit scan, 100) == whole[..100]
 
     before = (Device.steps, Device.captures, Device.speed)
     expect calibrate() fails Fault.busy
     expect scan_with(calibration) fails Fault.busy
     expect (Device.steps, Device.captures, Device.speed) == before
 
-    expect scan.take_rows(5570) == whole[100..]
+    expect take_rows(edit scan, 5570) == whole[100..]
     while not scan.is_done() { expect scan.advance() succeeds }
     expect Device.violations == []
     expect calibrate() fails Fault.busy
@@ -584,7 +501,7 @@ test "others may try the device before every turn of a scan, and it makes no dif
 
         scan.advance()
         turn += 1
-        if turn % delay == 0 { _ = scan.take_row_into(edit rows) }
+        if turn % delay == 0 { _ = take_row_into(edit scan, edit rows) }
       }
 
       rows
@@ -604,7 +521,7 @@ test "a start, a calibration or a cancel that fails leaves the device free" {
       expect calibrate() fails Fault.jammed
     } else {
       var scan = Scan.start(calibration)
-      expect scan.finish() fails :jammed
+      expect finish(edit scan) fails :jammed
       expect intrude(:calibration, calibration) fails Fault.busy
       expect scan.cancel() fails :jammed
     }
@@ -670,7 +587,7 @@ fn scan_when_free(calibration: Calibration, top: Int) -> Picture {
       var picture: Picture = []
       while not scan.is_done() {
         scan.advance()
-        if scan.take_row_into(edit picture) { _ = tasks.sleep(1ms) }
+        if take_row_into(edit scan, edit picture) { _ = tasks.sleep(1ms) }
       }
 
       picture
@@ -726,7 +643,7 @@ test "a scan that was started on one machine can't be carried on or canceled on 
     expect Device.reserve()
     expect tasks.isolated(() => {
       var scan = with Device = Simulator(confetti, small_scanner) { Scan.start(calibrate()) }
-      if not cancels { _ = scan.take_rows(1) }
+      if not cancels { _ = take_rows(edit scan, 1) }
       scan.cancel()
     }) fails _
 
@@ -734,35 +651,18 @@ test "a scan that was started on one machine can't be carried on or canceled on 
   }
 }
 
-// A calibration that leaves the scanner under test fresh, with its clock and its counts at 0.
-fn calibration_for(sheet: Datasheet) -> Calibration {
-  with Device = Simulator(confetti, sheet) { calibrate() }
-}
-
-fn Scan.hold_until_held(edit self) {
-  @hold()
-  while @phase() != :held { expect @advance() succeeds }
-}
-
-// Takes each remaining row as soon as it's ready, and parks. None of that may fail.
-fn Scan.take_rest(edit self) -> Picture {
-  picture = @take_rows(@height() - @rows_taken())
-  while not @is_done() { expect @advance() succeeds }
-  picture
-}
-
 test "a held scan keeps its rows and the device, and stays at rest until it's resumed or canceled" {
   whole = undisturbed_slide()
   with Device = Simulator(confetti) {
-    var scan = Scan.start(calibration_for(slide_scanner)), picture = scan.take_rows(100)
+    var scan = Scan.start(calibration_for(slide_scanner)), picture = take_rows(edit scan, 100)
     while Device.captures < 119 { expect scan.advance() succeeds }
 
     asked_at = Device.steps
     scan.hold()
     expect Device.steps == asked_at and Device.speed == 2000 and scan.phase() == :braking
-    scan.hold_until_held()
+    hold_until_held(edit scan)
     expect Device.steps == asked_at + 50 and Device.speed == 0 and Device.captures == 119
-    while scan.take_row_into(edit picture) {}
+    while take_row_into(edit scan, edit picture) {}
     expect picture.size == 103
 
     Device.pause(10s)
@@ -774,7 +674,7 @@ test "a held scan keeps its rows and the device, and stays at rest until it's re
     if resumes {
       scan.resume()
       expect Device.steps == asked_at + 50
-      expect picture + scan.take_rest() == whole and scan.stops() == 0
+      expect picture + take_rest(edit scan) == whole and scan.stops() == 0
     }
 
     scan.cancel()
@@ -789,13 +689,13 @@ test "a hold after every 100th row takes under 40 seconds, and doesn't slow the 
   with Device = Simulator(confetti) {
     var scan = Scan.start(calibration_for(slide_scanner)), picture: Picture = []
     for _ in 0..56 {
-      picture += scan.take_rows(100)
-      scan.hold_until_held()
+      picture += take_rows(edit scan, 100)
+      hold_until_held(edit scan)
       Device.pause(20ms)
       scan.resume()
     }
 
-    expect picture + scan.take_rest() == whole
+    expect picture + take_rest(edit scan) == whole
     expect scan.stops() == 0 and scan.speed() == 2000 and Device.captures == 5686
     expect Device.elapsed < 40s and Device.violations == []
     scan.cancel()
@@ -807,33 +707,33 @@ test "a resumed scan waits until the buffer is at most half full" {
   with Device = Simulator(confetti, small_scanner) {
     var scan = Scan.start(calibration_for(small_scanner)), picture: Picture = []
     while Device.captures < 2 * small_scanner.row_gap + 5 { expect scan.advance() succeeds }
-    scan.hold_until_held()
+    hold_until_held(edit scan)
     scan.resume()
     for _ in 0..200 { expect scan.advance() succeeds }
     expect scan.phase() == :waiting and scan.stops() == 0
 
-    expect scan.take_row_into(edit picture)
+    expect take_row_into(edit scan, edit picture)
     expect scan.advance() succeeds
     expect scan.phase() == :running
-    expect picture + scan.take_rest() == whole
+    expect picture + take_rest(edit scan) == whole
     scan.cancel()
   }
 }
 
 // Takes no row, is held or late after 402 captures, and resumes. Returns once the scan is parked,
 // or has had time to be.
-fn Scan.resume_unread(edit self, event: Event, edit scanner: Simulator) {
+fn resume_unread(edit scan: Scan, event: Event, edit scanner: Simulator) {
   with Device = edit scanner {
-    while Device.captures < 402 { expect @advance() succeeds }
+    while Device.captures < 402 { expect scan.advance() succeeds }
     if event == :hold {
-      @hold_until_held()
+      hold_until_held(edit scan)
     } else {
       Device.pause(20ms)
-      expect @advance() fails :late
+      expect scan.advance() fails :late
     }
 
-    @resume()
-    while @phase() != :parked and Device.elapsed < 1m { expect @advance() succeeds }
+    scan.resume()
+    while scan.phase() != :parked and Device.elapsed < 1m { expect scan.advance() succeeds }
   }
 }
 
@@ -843,15 +743,15 @@ test "a resumed scan doesn't wait for room if all of its rows fit" {
   var scanner = Simulator(confetti), picture: Picture = []
   settings = Settings { dpi: 500, buffer_rows }
   var scan = with Device = edit scanner { Scan.start(calibration_for(slide_scanner), settings) }
-  scan.resume_unread(event, edit scanner)
+  resume_unread(edit scan, event, edit scanner)
   with Device = edit scanner {
     if buffer_rows == 708 {
-      expect scan.phase() == :waiting and scan.take_row_into(edit picture)
+      expect scan.phase() == :waiting and take_row_into(edit scan, edit picture)
       while scan.phase() != :parked and Device.elapsed < 2m { expect scan.advance() succeeds }
     }
 
     expect scan.phase() == :parked and scan.stops() == 0
-    expect picture + scan.take_rest() == whole and Device.violations == []
+    expect picture + take_rest(edit scan) == whole and Device.violations == []
     scan.cancel()
   }
 }
@@ -862,7 +762,7 @@ test "a scan that's at rest is held at once, unless it's parked" {
       scan.hold()
       expect scan.phase() == :held
       scan.resume()
-      expect scan.finish() == scan_confetti()
+      expect finish(edit scan) == scan_confetti()
       scan.hold()
       expect scan.is_done()
       scan.resume()
@@ -874,7 +774,7 @@ test "a scan that's at rest is held at once, unless it's parked" {
 test "a scan that's late after 5,000 rows is resumed and done in under 50 seconds, however it slips" {
   whole = undisturbed_slide()
   with Device = Simulator(confetti, quirks: Quirks { slip: each(0, 40, -40) }) {
-    var scan = Scan.start(calibration_for(slide_scanner)), picture = scan.take_rows(5000)
+    var scan = Scan.start(calibration_for(slide_scanner)), picture = take_rows(edit scan, 5000)
     Device.pause(20ms)
     for _ in 0..2 { expect scan.advance() fails :late }
     scan.resume()
@@ -882,7 +782,7 @@ test "a scan that's late after 5,000 rows is resumed and done in under 50 second
       steps = Device.steps
       expect scan.advance() succeeds
       expect Device.steps <= steps + 1
-      _ = scan.take_row_into(edit picture)
+      _ = take_row_into(edit scan, edit picture)
     }
 
     expect picture == whole and Device.captures == 5686 and scan.stops() == 0
@@ -894,7 +794,7 @@ test "a scan that's late after 5,000 rows is resumed and done in under 50 second
 test "slips add up on the way to find home, and a hold doesn't forget them" {
   whole = undisturbed_slide()
   with Device = Simulator(confetti, quirks: Quirks { slip: -40 }) {
-    var scan = Scan.start(calibration_for(slide_scanner)), picture = scan.take_rows(3000)
+    var scan = Scan.start(calibration_for(slide_scanner)), picture = take_rows(edit scan, 3000)
     for _ in 0..4 {
       Device.pause(20ms)
       expect scan.advance() fails :late
@@ -903,10 +803,10 @@ test "slips add up on the way to find home, and a hold doesn't forget them" {
       while Device.steps < steps + 200 { expect scan.advance() succeeds }
     }
 
-    scan.hold_until_held()
+    hold_until_held(edit scan)
     Device.pause(10s)
     scan.resume()
-    expect picture + scan.take_rest() == whole
+    expect picture + take_rest(edit scan) == whole
     expect Device.captures == 5686 and Device.violations == []
     scan.cancel()
   }
@@ -915,16 +815,16 @@ test "slips add up on the way to find home, and a hold doesn't forget them" {
 test "a scan that's resumed after a sensor failure doesn't go home first" {
   whole = undisturbed_slide()
   with Device = Simulator(confetti, quirks: Quirks { defect: :sensor_failure(1000) }) {
-    var scan = Scan.start(calibration_for(slide_scanner)), picture = scan.take_rows(984)
-    expect scan.finish() fails :sensor_failed
+    var scan = Scan.start(calibration_for(slide_scanner)), picture = take_rows(edit scan, 984)
+    expect finish(edit scan) fails :sensor_failed
     scan.resume()
     while Device.captures < 5687 {
       expect scan.advance() succeeds
       expect Device.position >= 4400
-      _ = scan.take_row_into(edit picture)
+      _ = take_row_into(edit scan, edit picture)
     }
 
-    expect picture + scan.take_rest() == whole
+    expect picture + take_rest(edit scan) == whole
     expect Device.captures == 5687 and Device.violations == []
     scan.cancel()
   }
@@ -934,12 +834,12 @@ test "a scan that jams on its way home just finds home and parks when it's resum
   whole = undisturbed_slide()
   with Device = Simulator(confetti, quirks: Quirks { slip: 40, defect: :jam(30_000) }) {
     var scan = Scan.start(calibration_for(slide_scanner))
-    expect scan.take_rows(5670) == whole
-    expect scan.finish() fails :jammed
+    expect take_rows(edit scan, 5670) == whole
+    expect finish(edit scan) fails :jammed
     expect not scan.is_done()
 
     scan.resume()
-    expect scan.take_rest() == [] and Device.captures == 5686
+    expect take_rest(edit scan) == [] and Device.captures == 5686
     expect Device.speed == 0 and 0 <= Device.position <= 24
     expect scan.cancel() succeeds
     expect Device.violations == []
@@ -949,7 +849,7 @@ test "a scan that jams on its way home just finds home and parks when it's resum
 test "canceling a jammed scan takes the carriage home only if it's resumed first" {
   with Device = Simulator(confetti, quirks: Quirks { slip: -40, defect: :jam(10_000) }) {
     var scan = Scan.start(calibration_for(slide_scanner))
-    expect scan.finish() fails :jammed
+    expect finish(edit scan) fails :jammed
     captures = Device.captures
     scan.hold()
     expect scan.phase() == :failed(:jammed)
@@ -971,23 +871,23 @@ test "canceling a jammed scan takes the carriage home only if it's resumed first
 test "a resume may be needless, come before the carriage rests, or clear both a hold and a fault" {
   whole = undisturbed_slide()
   with Device = Simulator(confetti) {
-    var scan = Scan.start(calibration_for(slide_scanner)), picture = scan.take_rows(100)
+    var scan = Scan.start(calibration_for(slide_scanner)), picture = take_rows(edit scan, 100)
     scan.resume()
     expect scan.phase() == :running
 
-    picture += scan.take_rows(100)
+    picture += take_rows(edit scan, 100)
     scan.hold()
     for _ in 0..10 { expect scan.advance() succeeds }
     expect scan.phase() == :braking
     scan.resume()
 
-    picture += scan.take_rows(100)
+    picture += take_rows(edit scan, 100)
     scan.hold()
     Device.pause(20ms)
     expect scan.advance() fails :late
     scan.resume()
 
-    expect picture + scan.take_rest() == whole
+    expect picture + take_rest(edit scan) == whole
     expect Device.captures == 5686 and scan.stops() == 0 and Device.violations == []
     scan.cancel()
   }
@@ -1023,7 +923,7 @@ fn scan_through(
         if scan.phase() == :held { expect is_on_hold and Device.speed == 0 }
         if position == -1 and Device.position == 0 and Device.speed > 0 { passes_owed -= 1 }
         expect passes_owed > 0 or Device.position >= 0
-        if is_reading { _ = scan.take_row_into(edit picture) }
+        if is_reading { _ = take_row_into(edit scan, edit picture) }
       }
 
       match event {
@@ -1045,7 +945,7 @@ fn scan_through(
     scan.resume()
     while not (cancels or scan.is_done()) {
       scan.advance() catch _ { scan.resume() }
-      _ = scan.take_row_into(edit picture)
+      _ = take_row_into(edit scan, edit picture)
     }
 
     // A pause or the jam may still be to come, and a cancel can't be resumed.
@@ -1117,11 +1017,11 @@ test "a scan that can't find home gets no nearer to the far end, however often i
   whole = scan_confetti()
   with Device = Simulator(confetti, small_scanner, Quirks { slip: 10, defect: :jam(200) }) {
     var scan = Scan.start(calibration_for(small_scanner), Settings { buffer_rows: 120 })
-    expect scan.take_turns(200, reads: false) fails :jammed
+    expect take_turns(edit scan, 200, reads: false) fails :jammed
     for _ in 0..50 {
       scan.resume()
       with Device = (StuckSwitch { is_pressed: true }) {
-        expect scan.take_turns(700, reads: false) fails :home_not_found
+        expect take_turns(edit scan, 700, reads: false) fails :home_not_found
       }
 
       // It went back to the 20 steps that it can't be sure of, and then forward by homing's limit.
@@ -1129,7 +1029,7 @@ test "a scan that can't find home gets no nearer to the far end, however often i
     }
 
     scan.resume()
-    expect scan.take_rest() == whole and Device.violations == []
+    expect take_rest(edit scan) == whole and Device.violations == []
     scan.cancel()
   }
 }
@@ -1137,7 +1037,7 @@ test "a scan that can't find home gets no nearer to the far end, however often i
 test "if the switch never presses, a resumed scan meets the end of the rail at the start speed" {
   with Device = Simulator(confetti, small_scanner, Quirks { slip: -10, defect: :jam(200) }) {
     var scan = Scan.start(calibration_for(small_scanner))
-    expect scan.finish() fails :jammed
+    expect finish(edit scan) fails :jammed
     scan.resume()
     with Device = (StuckSwitch { is_pressed: false }) { expect scan.cancel() fails :jammed }
     expect Device.step.calls.last()?.args.speed == 200 and Device.violations == [:hit_end_of_rail]
@@ -1189,7 +1089,7 @@ test "a false reading at any step of finding home again costs one more resume at
   calibration = calibration_for(sheet)
   for after_steps in 0..720 {
     with Device = Simulator(confetti, sheet, Quirks { slip: -40 }) {
-      var scan = Scan.start(calibration), picture = scan.take_rows(10)
+      var scan = Scan.start(calibration), picture = take_rows(edit scan, 10)
       Device.pause(20ms)
       expect scan.advance() fails :late
       scan.resume()
@@ -1200,7 +1100,7 @@ test "a false reading at any step of finding home again costs one more resume at
 
         expect Device.steps < 720
         scan.resume()
-        expect picture + scan.take_rest() == whole
+        expect picture + take_rest(edit scan) == whole
       }
 
       scan.cancel()
@@ -1214,11 +1114,11 @@ test "a jam while braking after a sensor failure still sends the scan home" {
   with Device = Simulator(confetti, small_scanner, Quirks { slip: 10, defect: :jam(52 + 103) }) {
     var scan = Scan.start(calibration_for(small_scanner))
     Device.capture.answer_next(Fault.sensor_failed)
-    expect scan.finish() fails :jammed
+    expect finish(edit scan) fails :jammed
     expect Device.capture failed :sensor_failed
     scan.resume()
     expect scan.phase() == :homing
-    expect scan.take_rest() == whole and Device.violations == []
+    expect take_rest(edit scan) == whole and Device.violations == []
     scan.cancel()
   }
 }
@@ -1227,15 +1127,15 @@ test "a sensor that takes 1 ms to fail is named, and the resumed scan finds home
   whole = undisturbed_slide()
   scanner = Simulator(confetti, quirks: Quirks { slip: each(0, -40) })
   with Device = (SharedScanner { scanner, sheet: slide_scanner, sensor_dies_after: 1000 }) {
-    var scan = Scan.start(calibration_for(slide_scanner)), picture = scan.take_rows(984)
-    expect scan.finish() fails :sensor_failed
+    var scan = Scan.start(calibration_for(slide_scanner)), picture = take_rows(edit scan, 984)
+    expect finish(edit scan) fails :sensor_failed
     for _ in 0..3 { expect scan.advance() fails :sensor_failed }
     expect scan.rows_taken() == 984 and Device.scanner.speed == 0
 
     Device.sensor_dies_after = none
     scan.resume()
     expect scan.phase() == :homing
-    expect picture + scan.take_rest() == whole and Device.scanner.violations == []
+    expect picture + take_rest(edit scan) == whole and Device.scanner.violations == []
     scan.cancel()
   }
 }
@@ -1253,7 +1153,7 @@ test "work that takes 1 ms to end gets its own outcome, and the carriage gets ho
   scanner = Simulator(confetti, narrow_scanner, Quirks { slip })
   with Device = (SharedScanner { scanner, sheet: narrow_scanner }) {
     outcome = with_scan(calibration_for(narrow_scanner), Settings {}, scan => {
-      picture = scan.take_rows(5001)
+      picture = take_rows(edit scan, 5001)
       Device.pause(1ms)
       if is_full { fail DiskFull {} }
       "{picture.size} rows"
@@ -1277,7 +1177,7 @@ test "a jam or a second late step on the way home from slow work is reported" {
   away_after_steps: Int? = if fault == :late { after_steps } else { none }
   with Device = (SharedScanner { scanner, sheet: narrow_scanner, away_after_steps }) {
     expect with_scan(calibration_for(narrow_scanner), Settings {}, scan => {
-      _ = scan.take_rows(5001)
+      _ = take_rows(edit scan, 5001)
       expect Device.scanner.steps == after_steps - 999
       Device.pause(1ms)
       if is_full { fail DiskFull {} }
@@ -1303,14 +1203,14 @@ test "however work ends, one late step on the way home costs neither its outcome
   scanner = Simulator(confetti, small_scanner, Quirks { slip })
   with Device = (SharedScanner { scanner }) {
     outcome = with_scan(calibration_for(small_scanner), Settings {}, scan => {
-      scan.take_turns(turns, reads)
+      take_turns(edit scan, turns, reads)
       if last_act == :hold { scan.hold() }
       if last_act == :resume_after_pause {
         Device.pause(1s)
         scan.advance() catch :late { scan.resume() }
       }
 
-      scan.take_turns(more_turns, reads)
+      take_turns(edit scan, more_turns, reads)
       Device.go_away_in(each(0, away_in))
       if is_full { fail DiskFull {} }
       "done"
@@ -1329,7 +1229,7 @@ test "a lent scan that has already failed leaves the carriage where it is" {
   with Device =
       (SharedScanner { scanner: Simulator(confetti, small_scanner), away_after_steps: 200 }) {
     expect with_scan(calibration_for(small_scanner), Settings {}, scan => {
-      expect scan.finish() fails :late
+      expect finish(edit scan) fails :late
       if is_full { fail DiskFull {} }
     }) fails Fault.late
 
@@ -1391,7 +1291,7 @@ fn Computer.scan(
       }
 
       if scan.phase() == :held { scan.resume() }
-      while @is_reading(scan) and scan.take_row_into(edit history.picture) {}
+      while @is_reading(scan) and take_row_into(edit scan, edit history.picture) {}
     }
 
     expect scan.stops() == history.stops.size and scan.speed() == history.reported.last()
@@ -1407,8 +1307,6 @@ fn speeds_until(spans: [(Int, Int)]) -> List<Int> {
   for (speed, line) in spans { speeds.grow_to(line, speed) }
   speeds
 }
-
-fn undisturbed_preview() -> Picture { scan_confetti(Settings { dpi: 500 }, sheet: slide_scanner) }
 
 // These fingerprints are of the steps that scans took before they could speed up.
 test "a scan for a computer that never lags is as it was, step for step" {
