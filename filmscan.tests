@@ -4,7 +4,7 @@ import ./device { Color, Direction, Motor, PositiveFigure }
 import ./simulator { Defect, Quirks, Simulator, slide_scanner }
 import ./fixtures { Flicker, confetti, small_scanner }
 import ./tests/helpers {
-  Picture, calibration_for, finish, hold_until_held, scan_confetti, scan_with, take_rest,
+  Picture, Reader, calibration_for, finish, hold_until_held, scan_confetti, scan_with, take_rest,
   take_row_into, take_rows, take_turns, undisturbed_preview, undisturbed_slide, worst_error,
 }
 
@@ -83,15 +83,9 @@ test "a scan of 129 MB sets aside about half a megabyte" {
 test "running a scan of 200 rows, with stops, takes less memory than 10 of them" {
   with Device = Simulator(confetti, Datasheet { ..slide_scanner, film_lines: 200 }) {
     with_scan(calibrate(), Settings {}, scan => {
-      var turn = 0
+      var reader = Reader { habit: :every_nth_turn(5), keeps_rows: false }
       allocated = sim.bytes_allocated(() => {
-        while not scan.is_done() {
-          scan.advance()
-          turn += 1
-          if turn % 5 == 0 {
-            _ = scan.take_row(_ => {})
-          }
-        }
+        while not scan.is_done() { reader.take_turn(edit scan) }
       })
 
       expect scan.stops() > 0 and allocated < 10 * 6 * scan.width()
@@ -104,15 +98,11 @@ type Delay = Int where 1 <= it <= 60
 test "no turn takes more than one step, from the first run-up to parking" (delay: Delay) {
   with Device = Simulator(confetti, small_scanner) {
     with_scan(calibrate(), Settings {}, scan => {
-      var turn = 0
+      var reader = Reader { habit: :every_nth_turn(delay) }
       while not scan.is_done() {
         steps = Device.steps
-        scan.advance()
+        reader.take_turn(edit scan)
         expect Device.steps - steps <= 1
-        turn += 1
-        if turn % delay == 0 {
-          _ = scan.take_row(_ => {})
-        }
       }
     })
   }
@@ -181,19 +171,17 @@ test "a fault at any moment is reported, and leaves the motor at rest and the ro
   }
 
   with Device = Simulator(confetti, small_scanner, Quirks { defect }) {
-    var scan = Scan.start(calibration), picture: Picture = [], turn = 0
+    var scan = Scan.start(calibration), reader = Reader { habit: :every_nth_turn(delay) }
     while not scan.is_done() {
-      scan.advance() catch _ { break }
-      turn += 1
-      if turn % delay == 0 { _ = take_row_into(edit scan, edit picture) }
+      reader.take_turn(edit scan) catch _ { break }
     }
 
     expect scan.phase() == :failed(fault) and Device.speed == 0 and Device.violations == []
-    while take_row_into(edit scan, edit picture) {}
+    while take_row_into(edit scan, edit reader.picture) {}
     captured = Device.captures - Int(not is_jam)
     expect not scan.is_done()
     expect scan.cancel() fails _
-    expect picture == scan_confetti()[..max(captured - 2 * small_scanner.row_gap, 0)]
+    expect reader.picture == scan_confetti()[..max(captured - 2 * small_scanner.row_gap, 0)]
   }
 }
 
@@ -401,13 +389,9 @@ test "a pause at speed ends a cancel" {
 fn speeds_by_turn(delay: Delay) -> List<Int> {
   with Device = Simulator(confetti, small_scanner) {
     with_scan(calibrate(), Settings {}, scan => {
-      var speeds: List<Int> = [0]
+      var speeds: List<Int> = [0], reader = Reader { habit: :every_nth_turn(delay) }
       while not scan.is_done() {
-        scan.advance()
-        if speeds.size % delay == 0 {
-          _ = scan.take_row(_ => {})
-        }
-
+        reader.take_turn(edit scan)
         speeds.push(Device.speed)
       }
 
@@ -424,7 +408,8 @@ test "the computer may be away for as long as a step takes, and any longer spoil
   speeds = speeds_by_turn(delay)
   long_turn = overstays_at.map(turn => 1 + turn % (speeds.size - 1))
   with Device = Simulator(confetti, small_scanner) {
-    var scan = Scan.start(calibrate()), picture: Picture = [], is_late = false
+    var scan = Scan.start(calibrate()), is_late = false
+    var reader = Reader { habit: :every_nth_turn(delay) }
     for turn in 1..speeds.size {
       // Only a step of a turning motor can be late. Before each turn, it's away for all it may be.
       is_urgent = speeds[turn - 1] > 0 and speeds[turn] > 0
@@ -440,17 +425,16 @@ test "the computer may be away for as long as a step takes, and any longer spoil
       if is_late {
         expect scan.advance() fails :late
         expect Device.steps == steps and Device.captures == captures and Device.speed == 0
+        _ = take_row_into(edit scan, edit reader.picture)
       } else {
-        expect scan.advance() succeeds
+        expect reader.take_turn(edit scan) succeeds
       }
-
-      if turn % delay == 0 { _ = take_row_into(edit scan, edit picture) }
     }
 
     expect scan.is_done() == not is_late and Device.violations == []
     scan.cancel() catch fault { expect is_late and fault == :late }
     whole = scan_confetti()
-    expect picture == if is_late { whole[..picture.size] } else { whole[..] }
+    expect reader.picture == if is_late { whole[..reader.picture.size] } else { whole[..] }
   }
 }
 
@@ -492,19 +476,22 @@ test "others may try the device before every turn of a scan, and it makes no dif
   with Device = Simulator(confetti, small_scanner) {
     calibration = calibrate()
     picture = with_scan(calibration, Settings {}, scan => {
-      var rows: Picture = [], turn = 0
+      var reader = Reader { habit: :every_nth_turn(delay) }
       while not scan.is_done() {
         before = (Device.steps, Device.captures, Device.speed, Device.elapsed)
-        intruder = if intruders.is_empty() { :scan } else { intruders[turn % intruders.size] }
+        intruder = if intruders.is_empty() {
+          :scan
+        } else {
+          intruders[reader.turns % intruders.size]
+        }
+
         expect intrude(intruder, calibration) fails Fault.busy
         expect (Device.steps, Device.captures, Device.speed, Device.elapsed) == before
 
-        scan.advance()
-        turn += 1
-        if turn % delay == 0 { _ = take_row_into(edit scan, edit rows) }
+        reader.take_turn(edit scan)
       }
 
-      rows
+      reader.picture
     })
 
     expect picture == scan_confetti() and Device.violations == []

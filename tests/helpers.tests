@@ -16,47 +16,68 @@ pub fn take_row_into(edit scan: Scan, edit picture: Picture, top: Int = 0) -> Bo
   })
 }
 
-// Runs a scan to its end. After each row, the computer is busy for the next of `delays` turns.
-pub fn finish(edit scan: Scan, delays: [u8] = []) -> Picture {
-  var picture: Picture = [], busy_for = 0
-  while not scan.is_done() {
-    scan.advance()
-    if busy_for > 0 {
-      busy_for -= 1
-    } else if take_row_into(edit scan, edit picture) and not delays.is_empty() {
-      busy_for = delays[picture.size % delays.size]
-    }
-  }
+// On which turns a computer asks for a row.
+pub type Habit =
+  | every_turn
+  | no_turn
+  | every_nth_turn(Int)
+  | after_delays(List<u8>)  // After each row, it's busy for the next of these numbers of turns.
 
-  picture
+// A computer that drives a scan, and collects its rows from `top` on.
+pub data Reader {
+  habit: Habit = :every_turn,
+  top: Int = 0,
+  keeps_rows: Bool = true,
+  picture: Picture = [],
+  turns: Int = 0,
+  last_row_turn: Int = 0,
 }
 
-// Takes each row as soon as it's ready, until it has `count` of them. None of that may fail.
-pub fn take_rows(edit scan: Scan, count: Int) -> Picture {
-  top = scan.rows_taken()
-  var picture: Picture = []
-  while picture.size < count {
-    expect scan.advance() succeeds
-    _ = take_row_into(edit scan, edit picture, top)
+// Advances the scan, and takes a row if it's time to.
+pub fn Reader.take_turn(edit self, edit scan: Scan) {
+  @turns += 1
+  scan.advance()
+  if not @wants_row() { return }
+  if not @keeps_rows {
+    _ = scan.take_row(_ => {})
+  } else if take_row_into(edit scan, edit @picture, @top) {
+    @last_row_turn = @turns
   }
-
-  picture
 }
 
-// Takes each remaining row as soon as it's ready, and parks. None of that may fail.
+fn Reader.wants_row(self) -> Bool {
+  match @habit {
+    :every_turn => true
+    :no_turn => false
+    :every_nth_turn(n) => @turns % n == 0
+    :after_delays(delays) => delays.is_empty()
+      or @picture.is_empty()
+      or @turns - @last_row_turn > delays[@picture.size % delays.size]
+  }
+}
+
+// Runs a scan to its end, and returns the rows that hadn't been taken yet.
+pub fn finish(edit scan: Scan, habit: Habit = :every_turn) -> Picture {
+  var reader = Reader { habit, top: scan.rows_taken() }
+  while not scan.is_done() { reader.take_turn(edit scan) }
+  reader.picture
+}
+
+// The same, where any fault fails the test. Its caller then needs no path that cancels the scan.
 pub fn take_rest(edit scan: Scan) -> Picture {
-  picture = take_rows(edit scan, scan.height() - scan.rows_taken())
-  while not scan.is_done() { expect scan.advance() succeeds }
-  picture
+  finish(edit scan) catch fault { panic("the scan failed: {fault}") }
+}
+
+// Returns the next `count` rows, and expects no fault on the way.
+pub fn take_rows(edit scan: Scan, count: Int) -> Picture {
+  var reader = Reader { top: scan.rows_taken() }
+  while reader.picture.size < count { expect reader.take_turn(edit scan) succeeds }
+  reader.picture
 }
 
 pub fn take_turns(edit scan: Scan, turns: Int, reads: Bool) {
-  for _ in 0..turns {
-    scan.advance()
-    if reads {
-      _ = scan.take_row(_ => {})
-    }
-  }
+  var reader = Reader { habit: if reads { :every_turn } else { :no_turn }, keeps_rows: false }
+  for _ in 0..turns { reader.take_turn(edit scan) }
 }
 
 pub fn hold_until_held(edit scan: Scan) {
@@ -70,7 +91,7 @@ pub fn calibration_for(sheet: Datasheet) -> Calibration {
 }
 
 pub fn scan_with(calibration: Calibration, delays: [u8] = []) -> Picture {
-  with_scan(calibration, Settings {}, scan => finish(edit scan, delays))
+  with_scan(calibration, Settings {}, scan => finish(edit scan, :after_delays(delays)))
 }
 
 pub fn scan_confetti(
@@ -81,7 +102,7 @@ pub fn scan_confetti(
 ) -> Picture {
   with Device = Simulator(confetti, sheet, quirks) {
     with_scan(calibrate(), settings, scan => {
-      picture = finish(edit scan, delays)
+      picture = finish(edit scan, :after_delays(delays))
       expect picture.size == scan.height() and picture[0][0].size == scan.width()
       expect Device.violations == [] and Device.speed == 0
 
