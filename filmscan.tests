@@ -4,8 +4,9 @@ import ./device { Color, Direction, Motor, PositiveFigure }
 import ./simulator { Defect, Quirks, Simulator, slide_scanner }
 import ./fixtures { Flicker, confetti, small_scanner }
 import ./tests/helpers {
-  Picture, Reader, calibration_for, finish, hold_until_held, scan_confetti, scan_with, take_rest,
-  take_row_into, take_rows, take_turns, undisturbed_preview, undisturbed_slide, worst_error,
+  Picture, Reader, calibration_for, finish, hold_until_held, homing_steps, scan_confetti, scan_with,
+  take_rest, take_row_into, take_rows, take_turns, undisturbed_preview, undisturbed_slide,
+  worst_error,
 }
 
 test "a scan shows what's on the film" {
@@ -44,7 +45,7 @@ test "a row that the computer fails to receive is offered again" {
 }
 
 test "a calibration from another kind of scanner is refused" {
-  calibration = with Device = Simulator(confetti, small_scanner) { calibrate() }
+  calibration = calibration_for(small_scanner)
   with Device = Simulator(confetti) {
     expect scan_with(calibration) fails BadSettings.other_scanner
   }
@@ -161,11 +162,11 @@ test "a fault at any moment is reported, and leaves the motor at rest and the ro
   delay: Delay,
   is_jam: Bool,
 ) {
-  calibration = with Device = Simulator(confetti, small_scanner) { calibrate() }
+  calibration = calibration_for(small_scanner)
 
-  // Homing takes 52 steps. The shortest scan then takes 724 more, and 128 captures.
+  // After homing, the shortest scan takes 724 steps and 128 captures.
   (defect, fault) = if is_jam {
-    (Defect.jam(52 + moment), Fault.jammed)
+    (Defect.jam(homing_steps() + moment), Fault.jammed)
   } else {
     (Defect.sensor_failure(moment % 128), Fault.sensor_failed)
   }
@@ -186,7 +187,7 @@ test "a fault at any moment is reported, and leaves the motor at rest and the ro
 }
 
 test "a jam on the way home from a cancel is reported" {
-  calibration = with Device = Simulator(confetti, small_scanner) { calibrate() }
+  calibration = calibration_for(small_scanner)
   with Device = Simulator(confetti, small_scanner, Quirks { defect: :jam(100) }) {
     var scan = Scan.start(calibration)
     while Device.steps < 90 { expect scan.advance() succeeds }
@@ -196,7 +197,7 @@ test "a jam on the way home from a cancel is reported" {
 }
 
 test "a jam on the way home is reported, even though the computer failed first" {
-  calibration = with Device = Simulator(confetti, small_scanner) { calibrate() }
+  calibration = calibration_for(small_scanner)
   with Device = Simulator(confetti, small_scanner, Quirks { defect: :jam(100) }) {
     expect with_scan(calibration, Settings {}, scan => {
       while Device.steps < 90 { scan.advance() }
@@ -206,7 +207,7 @@ test "a jam on the way home is reported, even though the computer failed first" 
 }
 
 test "a jam on the way home is reported, even though the computer returned early" {
-  calibration = with Device = Simulator(confetti, small_scanner) { calibrate() }
+  calibration = calibration_for(small_scanner)
   with Device = Simulator(confetti, small_scanner, Quirks { defect: :jam(100) }) {
     expect with_scan(calibration, Settings {}, scan => {
       while Device.steps < 90 { expect scan.advance() succeeds }
@@ -499,7 +500,7 @@ test "others may try the device before every turn of a scan, and it makes no dif
 }
 
 test "a start, a calibration or a cancel that fails leaves the device free" {
-  calibration = with Device = Simulator(confetti, slide_scanner) { calibrate() }
+  calibration = calibration_for(slide_scanner)
   defect = each(none, Defect.jam(50), Defect.jam(1000))
   with Device = Simulator(confetti, slide_scanner, Quirks { defect }) {
     if defect is none {
@@ -610,7 +611,7 @@ test "even a calibration that panics leaves the device free" {
 }
 
 test "a calibration is only accepted by the machine that it was measured on" {
-  calibration = with Device = Simulator(confetti, slide_scanner) { calibrate() }
+  calibration = calibration_for(slide_scanner)
   with Device = Simulator(confetti, slide_scanner, Quirks { seed: 2 }) {
     expect scan_with(calibration) fails BadSettings.other_scanner
     expect Device.steps == 0
@@ -972,7 +973,7 @@ test "on any scanner, no mix of holds, faults, slips and resumes changes the pic
       design.max_slip,
       slip % (2 * design.max_slip + 1) - design.max_slip,
     ),
-    defect: :jam(4 * (slack + 1) + jam_at),  // This is after the first homing.
+    defect: :jam(homing_steps(slack) + jam_at),
   }
 
   picture = scan_through(events.map(((wait, event)) => (Wait(wait), event)), sheet, quirks, cancels)
@@ -983,7 +984,7 @@ test "a jam that slips the carriage onto the switch starts both passes over" {
   motor = Motor { ..small_scanner.motor, behind_home: 1 }
   sheet = Datasheet { ..small_scanner, motor, film_lines: 4 }
   events: List<(Wait, Event)> = [(1, :go_away), (1, :resume), (40, :resume), (400, :resume)]
-  quirks = Quirks { slip: -10, defect: :jam(52 + 5) }
+  quirks = Quirks { slip: -10, defect: :jam(homing_steps() + 5) }
   expect scan_through(events, sheet, quirks) == scan_confetti(sheet: sheet)
   expect scan_through(events[..2], sheet, quirks, cancels: true) == []
 }
@@ -1098,7 +1099,8 @@ test "a false reading at any step of finding home again costs one more resume at
 
 test "a jam while braking after a sensor failure still sends the scan home" {
   whole = scan_confetti()
-  with Device = Simulator(confetti, small_scanner, Quirks { slip: 10, defect: :jam(52 + 103) }) {
+  with Device =
+      Simulator(confetti, small_scanner, Quirks { slip: 10, defect: :jam(homing_steps() + 103) }) {
     var scan = Scan.start(calibration_for(small_scanner))
     Device.capture.answer_next(Fault.sensor_failed)
     expect finish(edit scan) fails :jammed
@@ -1157,8 +1159,8 @@ test "work that takes 1 ms to end gets its own outcome, and the carriage gets ho
 test "a jam or a second late step on the way home from slow work is reported" {
   (fault, is_full) = (each(Fault.jammed, :late), each(true, false))
 
-  // Homing takes 100 steps, and the 5,001st row is 20,564 steps out.
-  after_steps = 100 + 20_564 + 999
+  // The 5,001st row is 20,564 steps out.
+  after_steps = homing_steps(narrow_scanner.motor.slack) + 20_564 + 999
   defect: Defect? = if fault == :jammed { :jam(after_steps) } else { none }
   scanner = Simulator(confetti, narrow_scanner, Quirks { defect })
   away_after_steps: Int? = if fault == :late { after_steps } else { none }
@@ -1295,15 +1297,16 @@ fn speeds_until(spans: [(Int, Int)]) -> List<Int> {
   speeds
 }
 
-// These fingerprints are of the steps that scans took before they could speed up.
-test "a scan for a computer that never lags is as it was, step for step" {
+// The next two fingerprints are recordings. They change with any step, rest or capture of a scan
+// that never slows, so only retake them for a change that's meant to move the carriage differently.
+test "a scan for a computer that never lags takes exactly the recorded steps" {
   history = Computer {}.scan()
   expect history.speeds == speeds_until([(2000, 711)]) and history.stops == []
   expect history.picture == undisturbed_preview()
   expect history.fingerprint == 7_338_304_881_876_950_825
 }
 
-test "a scan that stops, is held and fails, but never slows, is as it was, step for step" {
+test "a scan that stops, is held and fails, but never slows, takes exactly the recorded steps" {
   computer = Computer {
     lags: [Lag { until_stop: 2 }, Lag { after_row: 450, until_stop: 4 }],
     holds_after_line: 150,

@@ -90,6 +90,10 @@ pub fn calibration_for(sheet: Datasheet) -> Calibration {
   with Device = Simulator(confetti, sheet) { calibrate() }
 }
 
+// The steps that a start takes to find home, if the carriage was left there. Each of the two passes
+// crosses the gears' slack and one step more, both ways.
+pub fn homing_steps(slack: Int = small_scanner.motor.slack) -> Int { 4 * (slack + 1) }
+
 pub fn scan_with(calibration: Calibration, delays: [u8] = []) -> Picture {
   with_scan(calibration, Settings {}, scan => finish(edit scan, :after_delays(delays)))
 }
