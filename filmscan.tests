@@ -2,7 +2,7 @@ import sim
 import tasks
 import ./device { Color, Direction, Motor, PositiveFigure }
 import ./simulator { Defect, Quirks, Simulator, slide_scanner }
-import ./fixtures { Flicker, confetti, small_scanner }
+import ./tests/fixtures { Flicker, confetti, narrow_scanner, small_scanner }
 import ./tests/helpers {
   Picture, Reader, calibration_for, finish, hold_until_held, homing_steps, scan_confetti, scan_with,
   take_rest, take_row_into, take_rows, take_turns, undisturbed_preview, undisturbed_slide,
@@ -1039,9 +1039,6 @@ StuckSwitch is Device {
 
   fn is_behind_home(self) -> Bool { @is_pressed }
 }
-
-// The slide scanner's motor and rail, with a sensor that's cheap enough to scan with many times.
-const narrow_scanner = Datasheet { ..slide_scanner, cells: 1 }
 
 test "a switch that reads as pressed for just the 30th step of homing spoils no picture" {
   whole = scan_confetti(sheet: narrow_scanner)

@@ -1,4 +1,4 @@
-import ./fixtures { confetti, small_scanner }
+import ./tests/fixtures { confetti, small_scanner }
 
 fn Simulator.creep(edit self, direction: Direction, steps: Int) {
   @rest()

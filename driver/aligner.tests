@@ -1,7 +1,7 @@
 import sim
 import ../device { Device }
-import ../fixtures { confetti, small_scanner }
 import ../simulator { Simulator }
+import ../tests/fixtures { confetti, small_scanner }
 import ./calibration { calibrate }
 
 type Gap = Int where 0 <= it <= 4

@@ -1,7 +1,7 @@
 import random
 import ../device { Direction }
-import ../fixtures { confetti, small_scanner }
 import ../simulator { Quirks, Simulator, slide_scanner }
+import ../tests/fixtures { confetti, small_scanner }
 
 fn measure_with(quirks: Quirks) -> Calibration {
   with Device = Simulator(confetti, small_scanner, quirks) {

@@ -1,6 +1,6 @@
 import ../device { Datasheet }
-import ../fixtures { Flicker, confetti, small_scanner }
 import ../simulator { Defect, Quirks, Simulator, slide_scanner }
+import ../tests/fixtures { Flicker, confetti, small_scanner }
 
 type Mark = Int where 0 <= it <= 400
 type Slack = Int where 0 <= it <= 12

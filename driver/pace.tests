@@ -1,4 +1,4 @@
-import ../fixtures { small_scanner }
+import ../tests/fixtures { small_scanner }
 
 // A pace for a motor whose ramp has this many levels.
 fn pace_from(top_level: Level, acceleration: Int = 40_000) -> Pace {

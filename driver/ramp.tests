@@ -1,4 +1,4 @@
-import ../fixtures { small_scanner }
+import ../tests/fixtures { small_scanner }
 
 test "the ramp climbs from the start speed to the top speed" {
   motor = small_scanner.motor

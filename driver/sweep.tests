@@ -1,6 +1,6 @@
 import ../device { Datasheet }
-import ../fixtures { confetti, small_scanner }
 import ../simulator { Quirks, Simulator }
+import ../tests/fixtures { confetti, small_scanner }
 
 type Slack = Int where 0 <= it <= 12
 type Pitch = Int where 1 <= it <= 8

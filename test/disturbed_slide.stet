@@ -2,12 +2,11 @@
 // compares each row with that of an undisturbed scan.
 
 import filmscan { Area, Row, Scan, Settings }
-import filmscan/device { Color, Device, Fault }
+import filmscan/device { Device, Fault }
 import filmscan/simulator { Quirks, Simulator, slide_scanner }
+import ../tests/fixtures { confetti }
 
 type Picture = List<List<u16>>
-
-fn film(x: Int, y: Int, color: Color) -> u16 { u16.wrap(x * 7919 + y * 25_033 + Int(color) * 999) }
 
 fn samples(row: Row) -> List<u16> { row.red + row.green + row.blue }
 
@@ -61,7 +60,7 @@ fn ride_out_late_steps(edit scan: Scan, edit scanner: Simulator, edit picture: P
 }
 
 fn main() {
-  var scanner = Simulator(film, quirks: Quirks { slip: -40 })
+  var scanner = Simulator(confetti, quirks: Quirks { slip: -40 })
   var whole: Picture = []
   var picture: Picture = []
   calibration = with Device = edit scanner { filmscan.calibrate() }

@@ -1,29 +1,12 @@
 // Scans a whole slide that's late at row 1,000, with a false reading of the home switch after each
 // step of finding home in turn, and compares each picture with that of an undisturbed scan.
 
-import filmscan { Area, Calibration, Scan, Settings }
-import filmscan/device { Color, Datasheet, Device, Direction, Fault, PositiveFigure }
-import filmscan/simulator { Quirks, Simulator, slide_scanner }
+import filmscan { Calibration, Scan, Settings }
+import filmscan/device { Device }
+import filmscan/simulator { Quirks, Simulator }
+import ../tests/fixtures { Flicker, confetti, narrow_scanner }
 
 type Picture = List<List<u16>>
-
-// One cell is enough to show a row that's out of place, and there are thousands of scans.
-const narrow_scanner = Datasheet { ..slide_scanner, cells: 1 }
-
-type Flicker { after_steps: Int, steps: Int = 0 }
-
-Flicker is Device {
-  forward datasheet, serial_number, reserve, release, rest, capture, read_out
-
-  fn is_behind_home(self) -> Bool { Device.is_behind_home() != (@steps == @after_steps) }
-
-  fn step(edit self, direction: Direction, speed: PositiveFigure) fails Fault {
-    @steps += 1
-    Device.step(direction, speed)
-  }
-}
-
-fn film(x: Int, y: Int, color: Color) -> u16 { u16.wrap(x * 7919 + y * 25_033 + Int(color) * 999) }
 
 fn take_rows(edit scan: Scan, edit picture: Picture, until: Int) {
   while picture.size < until {
@@ -34,7 +17,7 @@ fn take_rows(edit scan: Scan, edit picture: Picture, until: Int) {
 
 // Returns whether the search was long enough to meet the false reading.
 fn scan_through_flicker(calibration: Calibration, after_steps: Int, whole: Picture) -> Bool {
-  var scanner = Simulator(film, narrow_scanner, Quirks { slip: -40 }), picture: Picture = []
+  var scanner = Simulator(confetti, narrow_scanner, Quirks { slip: -40 }), picture: Picture = []
   var flicker = Flicker { after_steps }, has_flickered = false
   var scan = with Device = edit scanner { Scan.start(calibration) }
   with Device = edit scanner { take_rows(edit scan, edit picture, until: 1000) }
@@ -65,8 +48,8 @@ fn scan_through_flicker(calibration: Calibration, after_steps: Int, whole: Pictu
 
 fn main() {
   var whole: Picture = [], after_steps = 0
-  calibration = with Device = Simulator(film, narrow_scanner) { filmscan.calibrate() }
-  with Device = Simulator(film, narrow_scanner) {
+  calibration = with Device = Simulator(confetti, narrow_scanner) { filmscan.calibrate() }
+  with Device = Simulator(confetti, narrow_scanner) {
     filmscan.with_scan(calibration, Settings {}, scan => take_rows(edit scan, edit whole, 5670))
   }
 

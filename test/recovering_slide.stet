@@ -2,15 +2,17 @@
 // rows and then recovers, and compares each row with that of an undisturbed scan.
 
 import filmscan { Calibration, Scan }
-import filmscan/device { Color, Device }
+import filmscan/device { Device }
 import filmscan/simulator { Simulator }
+import ../tests/fixtures { confetti }
 
 data Outcome { picture: List<List<u16>>, speeds: List<Int>, elapsed: Duration }
 
-fn film(x: Int, y: Int, color: Color) -> u16 { u16.wrap(x * 7919 + y * 25_033 + Int(color) * 999) }
-
 fn scan_slide(calibration: Calibration, slow_rows: Int) -> Outcome {
-  var scanner = Simulator(film), picture = List<List<u16>>(), speeds = List<Int>(), ready_at = 0s
+  var scanner = Simulator(confetti)
+  var picture = List<List<u16>>()
+  var speeds = List<Int>()
+  var ready_at = 0s
   var scan = with Device = edit scanner { Scan.start(calibration) }
   while not scan.is_done() {
     with Device = edit scanner {
@@ -29,7 +31,7 @@ fn scan_slide(calibration: Calibration, slow_rows: Int) -> Outcome {
 }
 
 fn main() {
-  calibration = with Device = Simulator(film) { filmscan.calibrate() }
+  calibration = with Device = Simulator(confetti) { filmscan.calibrate() }
   smooth = scan_slide(calibration, slow_rows: 0)
   recovered = scan_slide(calibration, slow_rows: 100)
   if recovered.picture.size != 5670 or recovered.picture != smooth.picture {

@@ -3,7 +3,7 @@
 import filmscan { Calibration, Scan, Settings, calibrate, with_scan }
 import filmscan/device { Color, Datasheet, Device }
 import filmscan/simulator { Quirks, Simulator, slide_scanner }
-import ../fixtures { confetti, small_scanner }
+import ./fixtures { confetti, small_scanner }
 
 // Each row's three lines.
 pub type Picture = List<List<List<u16>>>

@@ -1,6 +1,8 @@
-// A small scanner, a slide and a flickering switch, which the tests share.
+// Two scanners, a slide and a flickering switch, which the tests share with the scripts in test/.
+// The driver uses none of this. It's a plain module only because a script can't import a test's.
 
-import ./device { Color, Datasheet, Device, Direction, Fault, Motor, PositiveFigure }
+import filmscan/device { Color, Datasheet, Device, Direction, Fault, Motor, PositiveFigure }
+import filmscan/simulator { slide_scanner }
 
 pub const small_scanner = Datasheet {
   motor: Motor {
@@ -24,6 +26,9 @@ pub const small_scanner = Datasheet {
   film_at: 100,
   film_lines: 120,
 }
+
+// The slide scanner's motor and rail, with a sensor that's cheap enough to scan with many times.
+pub const narrow_scanner = Datasheet { ..slide_scanner, cells: 1 }
 
 // A slide on which every pixel is far from its neighbors in every color, so that any mix-up shows.
 pub fn confetti(x: Int, y: Int, color: Color) -> u16 {
