@@ -3,6 +3,28 @@ import ../device { Direction }
 import ../simulator { Quirks, Simulator, slide_scanner }
 import ../tests/fixtures { confetti, small_scanner }
 
+// Replaces what these cells of these colors read on each line of the dark strip, and then of the
+// white. They read as usual on a line that has none.
+type AlteredStrips {
+  colors: List<Color>,
+  cells: List<Int>,
+  by_line: List<u16?>,
+  lines_read: [Int; 3] = [0; 3],
+}
+
+AlteredStrips is Device {
+  forward datasheet, serial_number, reserve, release, is_behind_home, step, rest, capture
+
+  fn read_out(edit self, color: Color, edit readings: [u16]) {
+    Device.read_out(color, edit readings)
+    if @colors.has(color) and @by_line[@lines_read[Int(color)]] is some(reading) {
+      for cell in @cells { readings[cell] = reading }
+    }
+
+    @lines_read[Int(color)] += 1
+  }
+}
+
 fn measure_with(quirks: Quirks) -> Calibration {
   with Device = Simulator(confetti, small_scanner, quirks) {
     calibration = calibrate()
@@ -49,24 +71,18 @@ test "a cell that can't be evened out is named" {
   )
 }
 
-// Puts other cells in the simulator's sensor. They all read `dark` and `white` over the strips.
-type EvenSensor { dark: u16, white: u16 }
-
-EvenSensor is Device {
-  forward datasheet, serial_number, reserve, release, is_behind_home, step, rest, capture
-
-  fn read_out(self, color: Color, edit readings: [u16]) {
-    Device.read_out(color, edit readings)
-    for edit reading in readings {
-      reading = if reading < 10_000 { @dark } else { @white }
-    }
+// Calibrates the small scanner, with every cell of these colors altered. Its strips have 16 lines.
+fn measure_altered(colors: [Color], by_line: [u16?]) -> Calibration {
+  cells = List.filled_by(small_scanner.cells, cell => cell)
+  with Device = Simulator(confetti, small_scanner) {
+    with Device = (AlteredStrips { colors, cells, by_line }) { calibrate() }
   }
 }
 
+// Every cell reads `dark` and `white` over the strips.
 fn measure_even_sensor(dark: u16, white: u16) -> CellLevels {
-  with Device = Simulator(confetti, small_scanner) {
-    with Device = (EvenSensor { dark, white }) { calibrate().cells(:blue)[5] }
-  }
+  by_line: List<u16?> = List.filled_by(32, line => if line < 16 { dark } else { white })
+  measure_altered(Color.all, by_line).cells(:blue)[5]
 }
 
 test "a cell is dead unless its response is above the datasheet's least" {
@@ -80,24 +96,13 @@ test "a cell is saturated only at full scale" {
   expect measure_even_sensor(0, 65_535) fails BadCell.saturated(:red, 0)
 }
 
-// The same, but its red cells read the next of `whites` over each line of the white strip.
-type UnevenStrip { whites: List<u16> }
-
-UnevenStrip is Device {
-  forward datasheet, serial_number, reserve, release, is_behind_home, step, rest, capture
-
-  fn read_out(edit self, color: Color, edit readings: [u16]) {
-    Device.read_out(color, edit readings)
-    if color == :red and readings[0] >= 10_000 { readings.fill(@whites.remove(0)) }
-  }
-}
-
-// Of the strip's 16 lines, the first `clipped` read full scale, and the others read `white`.
+// The red cells read full scale on the white strip's first `clipped` lines, and `white` on the
+// rest.
 fn measure_clipped(clipped: Int, white: u16) -> u16 {
-  whites = List.filled_by(16, line => if line < clipped { u16(65_535) } else { white })
-  with Device = Simulator(confetti, small_scanner) {
-    with Device = (UnevenStrip { whites }) { calibrate().cells(:red)[0].white }
-  }
+  var by_line: List<u16?> = List.filled(16, none)
+  by_line.grow_by(clipped, 65_535)
+  by_line.grow_to(32, white)
+  measure_altered([:red], by_line).cells(:red)[0].white
 }
 
 test "dust or noise on the white strip doesn't hide a saturated cell" {
@@ -110,25 +115,12 @@ test "a cell that only touches full scale now and then is usable" {
   expect measure_clipped(7, 65_534) == 65_534
 }
 
-// Changes what one cell reads on each line of the dark strip, and then of the white. It reads as
-// usual on a line that has none.
-type Dust { color: Color, cell: Size, by_line: List<u16?> }
-
-Dust is Device {
-  forward datasheet, serial_number, reserve, release, is_behind_home, step, rest, capture
-
-  fn read_out(edit self, color: Color, edit readings: [u16]) {
-    Device.read_out(color, edit readings)
-    if color == @color and @by_line.remove(0) is some(reading) { readings[@cell] = reading }
-  }
-}
-
 // Calibrates the slide scanner, whose red cell 5 has these readings on each strip's first lines.
 fn measure_dusty(darks: [u16] = [], whites: [u16] = []) -> Calibration {
   by_line =
     List.filled_by(64, line => if line < 32 { darks.get(line) } else { whites.get(line - 32) })
   with Device = Simulator(confetti, slide_scanner) {
-    with Device = (Dust { color: :red, cell: 5, by_line }) { calibrate() }
+    with Device = (AlteredStrips { colors: [:red], cells: [5], by_line }) { calibrate() }
   }
 }
 
@@ -176,7 +168,9 @@ test "no dust on fewer than half of each strip's lines changes a calibration" (
   by_line = scatter(on_dark, strip_lines) + scatter(on_white, strip_lines)
   with Device = Simulator(confetti, Datasheet { ..small_scanner, strip_lines }, Quirks { seed }) {
     clean = calibrate()
-    with Device = (Dust { color, cell, by_line }) { expect calibrate() == clean }
+    with Device = (AlteredStrips { colors: [color], cells: [cell], by_line }) {
+      expect calibrate() == clean
+    }
   }
 }
 
