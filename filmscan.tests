@@ -1,7 +1,8 @@
 import sim
 import tasks
-import ./device { Color, Direction, Motor, PositiveFigure }
+import ./device { Color, Motor }
 import ./simulator { Defect, Quirks, Simulator, slide_scanner }
+import ./tests/devices { DyingSensor, LateStep, SharedScanner, StuckSwitch, Time }
 import ./tests/fixtures { Flicker, confetti, narrow_scanner, small_scanner }
 import ./tests/helpers {
   Picture, Reader, calibration_for, finish, hold_until_held, homing_steps, scan_confetti, scan_with,
@@ -518,54 +519,6 @@ test "a start, a calibration or a cancel that fails leaves the device free" {
   }
 }
 
-// Lets tasks and closures use one simulator, and lets time pass inside the driver's calls.
-shared type SharedScanner {
-  scanner: Simulator,
-  sheet: Datasheet = small_scanner,
-  serial_number: Int = 1,
-  sensor_dies_after: Int? = none,  // From this many captures on, each takes 1 ms and fails.
-  away_after_steps: Int? = none,
-}
-
-fn SharedScanner.pause(edit self, time: Duration) { @scanner.pause(time) }
-fn SharedScanner.go_away_in(edit self, steps: Int) { @away_after_steps = @scanner.steps + steps }
-
-SharedScanner is Device {
-  fn datasheet(self) -> Datasheet { @sheet }
-  fn serial_number(self) -> Int { @serial_number }
-  fn is_behind_home(self) -> Bool { @scanner.position < 0 }
-
-  fn reserve(edit self) -> Bool {
-    with Device = edit @scanner { Device.reserve() }
-  }
-
-  fn release(edit self) {
-    with Device = edit @scanner { Device.release() }
-  }
-
-  fn rest(edit self) {
-    with Device = edit @scanner { Device.rest() }
-  }
-
-  fn capture(edit self) fails Fault {
-    if @scanner.captures == @sensor_dies_after {
-      @scanner.pause(1ms)
-      fail Fault.sensor_failed
-    }
-
-    with Device = edit @scanner { Device.capture() }
-  }
-
-  fn step(edit self, direction: Direction, speed: PositiveFigure) fails Fault {
-    if @scanner.steps == @away_after_steps { @scanner.pause(20ms) }
-    with Device = edit @scanner { Device.step(direction, speed) }
-  }
-
-  fn read_out(edit self, color: Color, edit readings: [u16]) {
-    with Device = edit @scanner { Device.read_out(color, edit readings) }
-  }
-}
-
 // Waits its turn to scan two rows, and lets the other tasks run after each.
 fn scan_when_free(calibration: Calibration, top: Int) -> Picture {
   settings = Settings { area: Area { left: 0, top, width: 6, height: 2 } }
@@ -627,7 +580,7 @@ test "a scan that was started on one machine can't be carried on or canceled on 
   sim.allow_panics(1)
   cancels = each(true, false)
   other = Simulator(confetti, small_scanner, Quirks { seed: 2 })
-  with Device = (SharedScanner { scanner: other, serial_number: 2 }) {
+  with Device = (SharedScanner { scanner: other }) {
     expect Device.reserve()
     expect tasks.isolated(() => {
       var scan = with Device = Simulator(confetti, small_scanner) { Scan.start(calibrate()) }
@@ -1032,14 +985,6 @@ test "if the switch never presses, a resumed scan meets the end of the rail at t
   }
 }
 
-type StuckSwitch { is_pressed: Bool }
-
-StuckSwitch is Device {
-  forward datasheet, serial_number, reserve, release, step, rest, capture, read_out
-
-  fn is_behind_home(self) -> Bool { @is_pressed }
-}
-
 test "a switch that reads as pressed for just the 30th step of homing spoils no picture" {
   whole = scan_confetti(sheet: narrow_scanner)
   calibration = calibration_for(narrow_scanner)
@@ -1112,13 +1057,15 @@ test "a jam while braking after a sensor failure still sends the scan home" {
 test "a sensor that takes 1 ms to fail is named, and the resumed scan finds home first" {
   whole = undisturbed_slide()
   scanner = Simulator(confetti, quirks: Quirks { slip: each(0, -40) })
-  with Device = (SharedScanner { scanner, sheet: slide_scanner, sensor_dies_after: 1000 }) {
-    var scan = Scan.start(calibration_for(slide_scanner)), picture = take_rows(edit scan, 984)
-    expect finish(edit scan) fails :sensor_failed
-    for _ in 0..3 { expect scan.advance() fails :sensor_failed }
-    expect scan.rows_taken() == 984 and Device.scanner.speed == 0
+  with Device, Time = (SharedScanner { scanner }) {
+    var scan = Scan.start(calibration_for(slide_scanner)), picture: Picture = []
+    with Device = (DyingSensor { captures_left: 1000 }) {
+      picture = take_rows(edit scan, 984)
+      expect finish(edit scan) fails :sensor_failed
+      for _ in 0..3 { expect scan.advance() fails :sensor_failed }
+    }
 
-    Device.sensor_dies_after = none
+    expect scan.rows_taken() == 984 and Device.scanner.speed == 0
     scan.resume()
     expect scan.phase() == :homing
     expect picture + take_rest(edit scan) == whole and Device.scanner.violations == []
@@ -1127,9 +1074,11 @@ test "a sensor that takes 1 ms to fail is named, and the resumed scan finds home
 }
 
 test "a sensor that takes 1 ms to fail is named by a calibration" {
-  scanner = Simulator(confetti)
-  with Device = (SharedScanner { scanner, sheet: slide_scanner, sensor_dies_after: 0 }) {
-    expect calibrate() fails Fault.sensor_failed
+  with Device, Time = (SharedScanner { scanner: Simulator(confetti) }) {
+    with Device = (DyingSensor { captures_left: 0 }) {
+      expect calibrate() fails Fault.sensor_failed
+    }
+
     expect Device.scanner.violations == [] and Device.reserve()
   }
 }
@@ -1137,10 +1086,10 @@ test "a sensor that takes 1 ms to fail is named by a calibration" {
 test "work that takes 1 ms to end gets its own outcome, and the carriage gets home" {
   (slip, is_full) = (each(0, 40, -40), each(true, false))
   scanner = Simulator(confetti, narrow_scanner, Quirks { slip })
-  with Device = (SharedScanner { scanner, sheet: narrow_scanner }) {
+  with Device, Time = (SharedScanner { scanner }) {
     outcome = with_scan(calibration_for(narrow_scanner), Settings {}, scan => {
       picture = take_rows(edit scan, 5001)
-      Device.pause(1ms)
+      Time.pause(1ms)
       if is_full { fail DiskFull {} }
       "{picture.size} rows"
     }) catch DiskFull(_) {
@@ -1160,14 +1109,16 @@ test "a jam or a second late step on the way home from slow work is reported" {
   after_steps = homing_steps(narrow_scanner.motor.slack) + 20_564 + 999
   defect: Defect? = if fault == :jammed { :jam(after_steps) } else { none }
   scanner = Simulator(confetti, narrow_scanner, Quirks { defect })
-  away_after_steps: Int? = if fault == :late { after_steps } else { none }
-  with Device = (SharedScanner { scanner, sheet: narrow_scanner, away_after_steps }) {
-    expect with_scan(calibration_for(narrow_scanner), Settings {}, scan => {
-      _ = take_rows(edit scan, 5001)
-      expect Device.scanner.steps == after_steps - 999
-      Device.pause(1ms)
-      if is_full { fail DiskFull {} }
-    }) fails Fault(given) and given == fault
+  with Device, Time = (SharedScanner { scanner }) {
+    with Device = (LateStep {}) {
+      expect with_scan(calibration_for(narrow_scanner), Settings {}, scan => {
+        _ = take_rows(edit scan, 5001)
+        expect Device.steps == after_steps - 999
+        if fault == :late { Device.go_away_in(999) }
+        Time.pause(1ms)
+        if is_full { fail DiskFull {} }
+      }) fails Fault(given) and given == fault
+    }
 
     expect Device.scanner.speed == 0 and Device.scanner.position > 19_000
     expect Device.scanner.violations == [] and Device.reserve()
@@ -1187,21 +1138,23 @@ test "however work ends, one late step on the way home costs neither its outcome
   is_full: Bool,
 ) {
   scanner = Simulator(confetti, small_scanner, Quirks { slip })
-  with Device = (SharedScanner { scanner }) {
-    outcome = with_scan(calibration_for(small_scanner), Settings {}, scan => {
-      take_turns(edit scan, turns, reads)
-      if last_act == :hold { scan.hold() }
-      if last_act == :resume_after_pause {
-        Device.pause(1s)
-        scan.advance() catch :late { scan.resume() }
-      }
+  with Device, Time = (SharedScanner { scanner }) {
+    outcome = with Device = (LateStep {}) {
+      with_scan(calibration_for(small_scanner), Settings {}, scan => {
+        take_turns(edit scan, turns, reads)
+        if last_act == :hold { scan.hold() }
+        if last_act == :resume_after_pause {
+          Time.pause(1s)
+          scan.advance() catch :late { scan.resume() }
+        }
 
-      take_turns(edit scan, more_turns, reads)
-      Device.go_away_in(each(0, away_in))
-      if is_full { fail DiskFull {} }
-      "done"
-    }) catch DiskFull(_) {
-      "disk full"
+        take_turns(edit scan, more_turns, reads)
+        Device.go_away_in(each(0, away_in))
+        if is_full { fail DiskFull {} }
+        "done"
+      }) catch DiskFull(_) {
+        "disk full"
+      }
     }
 
     expect outcome == if is_full { "disk full" } else { "done" }
@@ -1212,12 +1165,13 @@ test "however work ends, one late step on the way home costs neither its outcome
 
 test "a lent scan that has already failed leaves the carriage where it is" {
   is_full = each(true, false)
-  with Device =
-      (SharedScanner { scanner: Simulator(confetti, small_scanner), away_after_steps: 200 }) {
-    expect with_scan(calibration_for(small_scanner), Settings {}, scan => {
-      expect finish(edit scan) fails :late
-      if is_full { fail DiskFull {} }
-    }) fails Fault.late
+  with Device, Time = (SharedScanner { scanner: Simulator(confetti, small_scanner) }) {
+    with Device = (LateStep { after_steps: 200 }) {
+      expect with_scan(calibration_for(small_scanner), Settings {}, scan => {
+        expect finish(edit scan) fails :late
+        if is_full { fail DiskFull {} }
+      }) fails Fault.late
+    }
 
     expect Device.scanner.steps == 200 and Device.reserve()
   }

@@ -1,6 +1,6 @@
 import random
-import ../device { Direction }
 import ../simulator { Quirks, Simulator, slide_scanner }
+import ../tests/devices { LateStep, SharedScanner, Time }
 import ../tests/fixtures { confetti, small_scanner }
 
 // Replaces what these cells of these colors read on each line of the dark strip, and then of the
@@ -174,24 +174,11 @@ test "no dust on fewer than half of each strip's lines changes a calibration" (
   }
 }
 
-// Says that one step is late, since a test has no way to pause in the middle of a calibration.
-type LateStep { in_steps: Int }
-
-LateStep is Device {
-  forward datasheet, serial_number, reserve, release, is_behind_home, rest, capture, read_out
-
-  fn step(edit self, direction: Direction, speed: PositiveFigure) fails Fault {
-    @in_steps -= 1
-    if @in_steps == 0 { fail Fault.late }
-    Device.step(direction, speed)
-  }
-}
-
 test "a late step ends a calibration, in homing, over a strip or on the way back" {
-  in_steps = each(5, 86, 146)
-  with Device = Simulator(confetti, small_scanner) {
-    with Device = (LateStep { in_steps }) { expect calibrate() fails Fault.late }
-    expect Device.steps == in_steps - 1
+  after_steps = each(4, 85, 145)
+  with Device, Time = (SharedScanner { scanner: Simulator(confetti, small_scanner) }) {
+    with Device = (LateStep { after_steps }) { expect calibrate() fails Fault.late }
+    expect Device.scanner.steps == after_steps
   }
 }
 
