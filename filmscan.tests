@@ -5,57 +5,17 @@ import ./simulator { Defect, Quirks, Simulator, slide_scanner }
 import ./tests/devices { DyingSensor, LateStep, SharedScanner, StuckSwitch, Time }
 import ./tests/fixtures { Flicker, confetti, narrow_scanner, small_scanner }
 import ./tests/helpers {
-  Picture, Reader, calibration_for, finish, hold_until_held, homing_steps, scan_confetti, scan_with,
-  take_rest, take_row_into, take_rows, take_turns, undisturbed_preview, undisturbed_slide,
-  worst_error,
+  Delay, Picture, Reader, Turns, Wait, calibration_for, finish, hold_until_held, homing_steps,
+  scan_confetti, scan_with, take_rest, take_row_into, take_rows, take_turns, undisturbed_preview,
+  undisturbed_slide, worst_error,
 }
-
-test "a scan shows what's on the film" {
-  picture = scan_confetti()
-  expect picture.size == 120 and worst_error(picture) <= 3
-}
-
-test "a scan that stops for every row matches one that never stops" {
-  expect scan_confetti(Settings { buffer_rows: 1 }, delays: [255]) == scan_confetti()
-}
-
-test "a noisy scan stays close to the film, even across stops" {
-  expect 3 < worst_error(scan_confetti(delays: [40], quirks: Quirks { noise: 100 })) < 300
-}
-
-test "gears that are looser than their datasheet do leave seams, unless homing finds them out" {
-  expect scan_confetti(quirks: Quirks { slack: 20 }) fails Fault.home_not_found
-
-  // With more rail behind home, homing has the steps to spare.
-  sheet = Datasheet { ..small_scanner, motor: Motor { ..small_scanner.motor, behind_home: 8 } }
-  with Device = Simulator(confetti, sheet, Quirks { slack: 20 }) {
-    calibration = calibrate()
-    expect worst_error(scan_with(calibration)) <= 3
-    expect worst_error(scan_with(calibration, delays: [40])) > 10_000
-  }
-}
-
-test "a row that the computer fails to receive is offered again" {
-  with Device = Simulator(confetti, small_scanner) {
-    with_scan(calibrate(), Settings {}, scan => {
-      for _ in 0..200 { scan.advance() }
-      expect scan.take_row(_ => fail Fault.jammed) fails :jammed
-      expect finish(edit scan) == scan_confetti()
-    })
-  }
-}
+import ./tests/random_scanner { Design, Medium, Small }
 
 test "a calibration from another kind of scanner is refused" {
   calibration = calibration_for(small_scanner)
   with Device = Simulator(confetti) {
     expect scan_with(calibration) fails BadSettings.other_scanner
   }
-}
-
-test "each listed resolution can be scanned" {
-  expect resolutions(small_scanner) == [1200, 600, 300]
-  dpi = each(1200, 600, 300)
-  expect worst_error(scan_confetti(Settings { dpi }, delays: [40]), stride: 1200 / dpi) <= 3
 }
 
 test "a scan or a calibration that doesn't fit on the rail is refused" {
@@ -73,30 +33,6 @@ test "a scan or a calibration that doesn't fit on the rail is refused" {
   }
 }
 
-test "a scan of 129 MB sets aside about half a megabyte" {
-  with Device = Simulator(confetti) {
-    calibration = calibrate()
-    expect sim.bytes_allocated(() => Scan.start(calibration).cancel()) < 600_000
-  }
-}
-
-// The test runner allocates a few hundred bytes a row to follow port calls, so this can't expect 0.
-// proved.stet has the exact rule.
-test "running a scan of 200 rows, with stops, takes less memory than 10 of them" {
-  with Device = Simulator(confetti, Datasheet { ..slide_scanner, film_lines: 200 }) {
-    with_scan(calibrate(), Settings {}, scan => {
-      var reader = Reader { habit: :every_nth_turn(5), keeps_rows: false }
-      allocated = sim.bytes_allocated(() => {
-        while not scan.is_done() { reader.take_turn(edit scan) }
-      })
-
-      expect scan.stops() > 0 and allocated < 10 * 6 * scan.width()
-    })
-  }
-}
-
-type Delay = Int where 1 <= it <= 60
-
 test "no turn takes more than one step, from the first run-up to parking" (delay: Delay) {
   with Device = Simulator(confetti, small_scanner) {
     with_scan(calibrate(), Settings {}, scan => {
@@ -110,7 +46,6 @@ test "no turn takes more than one step, from the first run-up to parking" (delay
   }
 }
 
-type Turns = Int where 0 <= it <= 700
 type DiskFull {}
 
 test "the computer can give up or fail at any moment, and the next scan is unharmed" (
@@ -254,80 +189,6 @@ test "a scan slows until the computer keeps up, and tries the next speed less an
   // This computer can follow 1,000 steps a second, and the speeds are 2,000, 1,428, 1,000 and 721.
   // Six stops get there. It tries 1,428 after 200, 400 and 800 lines, for three more each time.
   expect scan_for_computer(4ms) == Pacing { stops: 15, speed: 1000 }
-}
-
-type Small = Int where 0 <= it <= 3
-type Medium = Int where 0 <= it <= 30
-
-// The choices that make up a random scanner. Its rail has no step to spare at either end.
-data Design {
-  speeds: Small,
-  slack: Medium,
-  tightness: Medium,
-  settling: Small,
-  stride: Small,
-  gap: Small,
-  gearing: Small,
-  left_at: Medium,
-  max_slip: Medium,
-}
-
-fn Design.sheet(self, film_lines: Int = 40) -> Datasheet {
-  top_speed = 200 + 300 * @speeds
-  ramp_steps = (top_speed * top_speed - 200 * 200).ceil_div(100_000)
-  row_gap = @gap * (@stride + 1)
-  steps_per_line = @gearing + 1
-  dark_strip_at = max(ramp_steps, @slack) + @settling + 2
-  film_at = dark_strip_at + 4 * steps_per_line
-  Datasheet {
-    motor: Motor {
-      start_speed: 200,
-      top_speed,
-      acceleration: 50_000,
-      slack: @slack,
-      settle_steps: @settling + 1,
-      travel: film_at + (film_lines - 1 + 2 * row_gap) * steps_per_line + ramp_steps,
-      behind_home: 1,
-      max_slip: @max_slip,
-    },
-    dpi: 1200,
-    cells: 6,
-    min_response: 4000,
-    row_gap,
-    steps_per_line,
-    dark_strip_at,
-    white_strip_at: dark_strip_at + 2 * steps_per_line,
-    strip_lines: 2,
-    film_at,
-    film_lines,
-  }
-}
-
-test "on any scanner, an interrupted scan matches an uninterrupted one and the film" (
-  design: Design,
-  seed: Int,
-  left: Small,
-  top: Medium,
-  spare_rows: Small,
-  delays: List<u8>,
-) {
-  stride = design.stride + 1
-  quirks = Quirks {
-    seed,
-    slack: max(design.slack - design.tightness, 0),
-    starts_at: design.left_at,
-  }
-
-  settings = Settings {
-    dpi: 1200 / stride,
-    area: Area { left, top, width: 6 - left, height: 40 - top },
-    buffer_rows: 1 + spare_rows,
-  }
-
-  picture = scan_confetti(settings, delays, design.sheet(), quirks)
-  expect picture == scan_confetti(settings, [], design.sheet(), quirks)
-  expect picture.size == (40 - top).ceil_div(stride)
-  expect worst_error(picture, left, top, stride) <= 3
 }
 
 test "a pause at speed ends the scan, and a new one can pick up where it left off" {
@@ -835,7 +696,6 @@ test "a resume may be needless, come before the carriage rests, or clear both a 
 }
 
 type Event = hold | resume | go_away | fail_next_capture | stop_reading | read_again
-type Wait = Int where 0 <= it <= 400
 
 // Has each event happen after its number of turns, and then resumes, and finishes or cancels. It
 // checks the rules of holds and faults at every turn, by what the simulator saw.

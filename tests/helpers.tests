@@ -5,6 +5,12 @@ import filmscan/device { Color, Datasheet, Device }
 import filmscan/simulator { Quirks, Simulator, slide_scanner }
 import ./fixtures { confetti, small_scanner }
 
+// The ranges that tests draw from: the turns between rows, the turns of most of a scan on the small
+// scanner, and the turns, steps or lines until something happens.
+pub type Delay = Int where 1 <= it <= 60
+pub type Turns = Int where 0 <= it <= 700
+pub type Wait = Int where 0 <= it <= 400
+
 // Each row's three lines.
 pub type Picture = List<List<List<u16>>>
 
