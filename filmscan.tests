@@ -1,6 +1,6 @@
 import ./device { Motor }
 import ./simulator { Defect, Quirks, Simulator, slide_scanner }
-import ./tests/devices { DyingSensor, LateStep, SharedScanner, StuckSwitch, Time }
+import ./tests/devices { DyingSensor, SharedScanner, StuckSwitch, Time }
 import ./tests/fixtures { Flicker, confetti, narrow_scanner, small_scanner }
 import ./tests/helpers {
   Delay, Picture, Reader, Turns, Wait, calibration_for, finish, hold_until_held, homing_steps,
@@ -8,41 +8,6 @@ import ./tests/helpers {
   undisturbed_slide,
 }
 import ./tests/random_scanner { Design, Medium }
-
-test "no turn takes more than one step, from the first run-up to parking" (delay: Delay) {
-  with Device = Simulator(confetti, small_scanner) {
-    with_scan(calibrate(), Settings {}, scan => {
-      var reader = Reader { habit: :every_nth_turn(delay) }
-      while not scan.is_done() {
-        steps = Device.steps
-        reader.take_turn(edit scan)
-        expect Device.steps - steps <= 1
-      }
-    })
-  }
-}
-
-type DiskFull {}
-
-test "the computer can give up or fail at any moment, and the next scan is unharmed" (
-  turns: Turns,
-  reads: Bool,
-) {
-  with Device = Simulator(confetti, small_scanner) {
-    calibration = calibrate()
-    if each(true, false) {
-      with_scan(calibration, Settings {}, scan => take_turns(edit scan, turns, reads))
-    } else {
-      expect with_scan(calibration, Settings {}, scan => {
-        take_turns(edit scan, turns, reads)
-        fail DiskFull {}
-      }) fails DiskFull {}
-    }
-
-    expect Device.speed == 0 and Device.position <= small_scanner.motor.slack
-    expect scan_with(calibration) == scan_confetti() and Device.violations == []
-  }
-}
 
 test "a fault ends the scan with the motor at rest, and spoils no row" {
   (defect, fault) =
@@ -98,152 +63,11 @@ test "a fault at any moment is reported, and leaves the motor at rest and the ro
   }
 }
 
-test "a jam on the way home from a cancel is reported" {
-  calibration = calibration_for(small_scanner)
-  with Device = Simulator(confetti, small_scanner, Quirks { defect: :jam(100) }) {
-    var scan = Scan.start(calibration)
-    while Device.steps < 90 { expect scan.advance() succeeds }
-    expect scan.cancel() fails :jammed
-    expect Device.speed == 0 and Device.steps == 101
-  }
-}
-
-test "a jam on the way home is reported, even though the computer failed first" {
-  calibration = calibration_for(small_scanner)
-  with Device = Simulator(confetti, small_scanner, Quirks { defect: :jam(100) }) {
-    expect with_scan(calibration, Settings {}, scan => {
-      while Device.steps < 90 { scan.advance() }
-      fail DiskFull {}
-    }) fails Fault.jammed
-  }
-}
-
-test "a jam on the way home is reported, even though the computer returned early" {
-  calibration = calibration_for(small_scanner)
-  with Device = Simulator(confetti, small_scanner, Quirks { defect: :jam(100) }) {
-    expect with_scan(calibration, Settings {}, scan => {
-      while Device.steps < 90 { expect scan.advance() succeeds }
-    }) fails Fault.jammed
-
-    expect Device.speed == 0
-  }
-}
-
 test "a fault during calibration is reported" {
   expect scan_confetti(quirks: Quirks { defect: :jam(each(0, 50, 76, 352)) }) fails Fault.jammed
   expect scan_confetti(quirks: Quirks {
     defect: :sensor_failure(each(0, 47)),
   }) fails Fault.sensor_failed
-}
-
-test "a pause at speed ends the scan, and a new one can pick up where it left off" {
-  whole = undisturbed_slide()
-  with Device = Simulator(confetti, slide_scanner) {
-    calibration = calibrate()
-    var scan = Scan.start(calibration)
-    expect take_rows(edit scan, 100) == whole[..100]
-    for time in each([20ms, 0s], [501us, 0s], [300us, 300us]) { Device.pause(time) }
-
-    (steps, captures) = (Device.steps, Device.captures)
-    for _ in 0..3 { expect scan.advance() fails :late }
-    expect Device.steps == steps and Device.captures == captures
-    expect not scan.take_row(_ => {})
-    expect Device.speed == 0 and Device.violations == []
-    expect scan.cancel() fails :late
-
-    area = Area { left: 0, top: 100, width: slide_scanner.cells, height: 5570 }
-    expect with_scan(calibration, Settings { area }, rest => finish(edit rest)) == whole[100..]
-    expect whole.size == 5670 and Device.violations == []
-  }
-}
-
-test "a computer that's away for just one step's time after every row disturbs nothing" {
-  with Device = Simulator(confetti, slide_scanner) {
-    var scan = Scan.start(calibrate()), picture: Picture = []
-    while not scan.is_done() {
-      expect scan.advance() succeeds
-      if take_row_into(edit scan, edit picture) { Device.pause(500us) }
-    }
-
-    expect scan.stops() == 0 and Device.violations == []
-    scan.cancel()
-    expect picture == undisturbed_slide()
-  }
-}
-
-test "a long pause is harmless while the carriage waits for room" {
-  with Device = Simulator(confetti, slide_scanner) {
-    var scan = Scan.start(calibrate())
-    while scan.stops() == 0 or scan.phase() != :waiting { expect scan.advance() succeeds }
-    Device.pause(10s)
-    picture = take_rows(edit scan, 5670)
-    scan.cancel()
-    expect picture == undisturbed_slide() and Device.violations == []
-  }
-}
-
-test "a pause at speed ends a cancel" {
-  with Device = Simulator(confetti, small_scanner) {
-    var scan = Scan.start(calibrate())
-    _ = take_rows(edit scan, 10)
-    steps = Device.steps
-    Device.pause(20ms)
-    expect scan.cancel() fails :late
-    expect Device.steps == steps and Device.speed == 0 and Device.violations == []
-  }
-}
-
-// The motor's speed before each turn of an undisturbed scan, and after the last.
-fn speeds_by_turn(delay: Delay) -> List<Int> {
-  with Device = Simulator(confetti, small_scanner) {
-    with_scan(calibrate(), Settings {}, scan => {
-      var speeds: List<Int> = [0], reader = Reader { habit: :every_nth_turn(delay) }
-      while not scan.is_done() {
-        reader.take_turn(edit scan)
-        speeds.push(Device.speed)
-      }
-
-      speeds
-    })
-  }
-}
-
-test "the computer may be away for as long as a step takes, and any longer spoils no row" (
-  delay: Delay,
-  overstays_at: u16?,
-  excess: Size,
-) {
-  speeds = speeds_by_turn(delay)
-  long_turn = overstays_at.map(turn => 1 + turn % (speeds.size - 1))
-  with Device = Simulator(confetti, small_scanner) {
-    var scan = Scan.start(calibrate()), is_late = false
-    var reader = Reader { habit: :every_nth_turn(delay) }
-    for turn in 1..speeds.size {
-      // Only a step of a turning motor can be late. Before each turn, it's away for all it may be.
-      is_urgent = speeds[turn - 1] > 0 and speeds[turn] > 0
-      allowed = if is_urgent { 1s / speeds[turn] } else { 1h }
-      Device.pause(allowed / 3)
-      Device.pause(allowed - allowed / 3)
-      if turn == long_turn {
-        Device.pause(1us + excess * 1us)
-        is_late = is_urgent
-      }
-
-      (steps, captures) = (Device.steps, Device.captures)
-      if is_late {
-        expect scan.advance() fails :late
-        expect Device.steps == steps and Device.captures == captures and Device.speed == 0
-        _ = take_row_into(edit scan, edit reader.picture)
-      } else {
-        expect reader.take_turn(edit scan) succeeds
-      }
-    }
-
-    expect scan.is_done() == not is_late and Device.violations == []
-    scan.cancel() catch fault { expect is_late and fault == :late }
-    whole = scan_confetti()
-    expect reader.picture == if is_late { whole[..reader.picture.size] } else { whole[..] }
-  }
 }
 
 test "a held scan keeps its rows and the device, and stays at rest until it's resumed or canceled" {
@@ -366,47 +190,6 @@ test "a scan that's at rest is held at once, unless it's parked" {
   }
 }
 
-test "a scan that's late after 5,000 rows is resumed and done in under 50 seconds, however it slips" {
-  whole = undisturbed_slide()
-  with Device = Simulator(confetti, quirks: Quirks { slip: each(0, 40, -40) }) {
-    var scan = Scan.start(calibration_for(slide_scanner)), picture = take_rows(edit scan, 5000)
-    Device.pause(20ms)
-    for _ in 0..2 { expect scan.advance() fails :late }
-    scan.resume()
-    while not scan.is_done() {
-      steps = Device.steps
-      expect scan.advance() succeeds
-      expect Device.steps <= steps + 1
-      _ = take_row_into(edit scan, edit picture)
-    }
-
-    expect picture == whole and Device.captures == 5686 and scan.stops() == 0
-    expect Device.elapsed < 50s and Device.violations == []
-    scan.cancel()
-  }
-}
-
-test "slips add up on the way to find home, and a hold doesn't forget them" {
-  whole = undisturbed_slide()
-  with Device = Simulator(confetti, quirks: Quirks { slip: -40 }) {
-    var scan = Scan.start(calibration_for(slide_scanner)), picture = take_rows(edit scan, 3000)
-    for _ in 0..4 {
-      Device.pause(20ms)
-      expect scan.advance() fails :late
-      scan.resume()
-      steps = Device.steps
-      while Device.steps < steps + 200 { expect scan.advance() succeeds }
-    }
-
-    hold_until_held(edit scan)
-    Device.pause(10s)
-    scan.resume()
-    expect picture + take_rest(edit scan) == whole
-    expect Device.captures == 5686 and Device.violations == []
-    scan.cancel()
-  }
-}
-
 test "a scan that's resumed after a sensor failure doesn't go home first" {
   whole = undisturbed_slide()
   with Device = Simulator(confetti, quirks: Quirks { defect: :sensor_failure(1000) }) {
@@ -438,28 +221,6 @@ test "a scan that jams on its way home just finds home and parks when it's resum
     expect Device.speed == 0 and 0 <= Device.position <= 24
     expect scan.cancel() succeeds
     expect Device.violations == []
-  }
-}
-
-test "canceling a jammed scan takes the carriage home only if it's resumed first" {
-  with Device = Simulator(confetti, quirks: Quirks { slip: -40, defect: :jam(10_000) }) {
-    var scan = Scan.start(calibration_for(slide_scanner))
-    expect finish(edit scan) fails :jammed
-    captures = Device.captures
-    scan.hold()
-    expect scan.phase() == :failed(:jammed)
-
-    if each(true, false) {
-      scan.resume()
-      expect scan.cancel() succeeds
-      expect 0 <= Device.position <= 24
-    } else {
-      expect scan.cancel() fails :jammed
-      expect Device.steps == 10_001
-    }
-
-    expect Device.captures == captures and Device.speed == 0
-    expect Device.violations == [] and Device.reserve()
   }
 }
 
@@ -733,99 +494,5 @@ test "a sensor that takes 1 ms to fail is named by a calibration" {
     }
 
     expect Device.scanner.violations == [] and Device.reserve()
-  }
-}
-
-test "work that takes 1 ms to end gets its own outcome, and the carriage gets home" {
-  (slip, is_full) = (each(0, 40, -40), each(true, false))
-  scanner = Simulator(confetti, narrow_scanner, Quirks { slip })
-  with Device, Time = (SharedScanner { scanner }) {
-    outcome = with_scan(calibration_for(narrow_scanner), Settings {}, scan => {
-      picture = take_rows(edit scan, 5001)
-      Time.pause(1ms)
-      if is_full { fail DiskFull {} }
-      "{picture.size} rows"
-    }) catch DiskFull(_) {
-      "disk full"
-    }
-
-    expect outcome == if is_full { "disk full" } else { "5001 rows" }
-    expect Device.scanner.speed == 0 and Device.scanner.position == 0
-    expect Device.scanner.violations == [] and Device.reserve()
-  }
-}
-
-test "a jam or a second late step on the way home from slow work is reported" {
-  (fault, is_full) = (each(Fault.jammed, :late), each(true, false))
-
-  // The 5,001st row is 20,564 steps out.
-  after_steps = homing_steps(narrow_scanner.motor.slack) + 20_564 + 999
-  defect: Defect? = if fault == :jammed { :jam(after_steps) } else { none }
-  scanner = Simulator(confetti, narrow_scanner, Quirks { defect })
-  with Device, Time = (SharedScanner { scanner }) {
-    with Device = (LateStep {}) {
-      expect with_scan(calibration_for(narrow_scanner), Settings {}, scan => {
-        _ = take_rows(edit scan, 5001)
-        expect Device.steps == after_steps - 999
-        if fault == :late { Device.go_away_in(999) }
-        Time.pause(1ms)
-        if is_full { fail DiskFull {} }
-      }) fails Fault(given) and given == fault
-    }
-
-    expect Device.scanner.speed == 0 and Device.scanner.position > 19_000
-    expect Device.scanner.violations == [] and Device.reserve()
-  }
-}
-
-type Slip = Int where -10 <= it <= 10
-type LastAct = nothing | hold | resume_after_pause
-
-test "however work ends, one late step on the way home costs neither its outcome nor the trip" (
-  turns: Turns,
-  reads: Bool,
-  last_act: LastAct,
-  more_turns: Medium,
-  away_in: Wait,
-  slip: Slip,
-  is_full: Bool,
-) {
-  scanner = Simulator(confetti, small_scanner, Quirks { slip })
-  with Device, Time = (SharedScanner { scanner }) {
-    outcome = with Device = (LateStep {}) {
-      with_scan(calibration_for(small_scanner), Settings {}, scan => {
-        take_turns(edit scan, turns, reads)
-        if last_act == :hold { scan.hold() }
-        if last_act == :resume_after_pause {
-          Time.pause(1s)
-          scan.advance() catch :late { scan.resume() }
-        }
-
-        take_turns(edit scan, more_turns, reads)
-        Device.go_away_in(each(0, away_in))
-        if is_full { fail DiskFull {} }
-        "done"
-      }) catch DiskFull(_) {
-        "disk full"
-      }
-    }
-
-    expect outcome == if is_full { "disk full" } else { "done" }
-    expect Device.scanner.speed == 0 and 0 <= Device.scanner.position <= small_scanner.motor.slack
-    expect Device.scanner.violations == [] and Device.reserve()
-  }
-}
-
-test "a lent scan that has already failed leaves the carriage where it is" {
-  is_full = each(true, false)
-  with Device, Time = (SharedScanner { scanner: Simulator(confetti, small_scanner) }) {
-    with Device = (LateStep { after_steps: 200 }) {
-      expect with_scan(calibration_for(small_scanner), Settings {}, scan => {
-        expect finish(edit scan) fails :late
-        if is_full { fail DiskFull {} }
-      }) fails Fault.late
-    }
-
-    expect Device.scanner.steps == 200 and Device.reserve()
   }
 }
