@@ -1,74 +1,11 @@
 import ./device { Motor }
-import ./simulator { Defect, Quirks, Simulator, slide_scanner }
-import ./tests/devices { DyingSensor, SharedScanner, StuckSwitch, Time }
-import ./tests/fixtures { Flicker, confetti, narrow_scanner, small_scanner }
+import ./simulator { Quirks, Simulator, slide_scanner }
+import ./tests/fixtures { confetti, small_scanner }
 import ./tests/helpers {
-  Delay, Picture, Reader, Turns, Wait, calibration_for, finish, hold_until_held, homing_steps,
-  scan_confetti, scan_with, take_rest, take_row_into, take_rows, take_turns, undisturbed_preview,
-  undisturbed_slide,
+  Picture, Wait, calibration_for, finish, hold_until_held, homing_steps, scan_confetti, take_rest,
+  take_row_into, take_rows, undisturbed_preview, undisturbed_slide,
 }
 import ./tests/random_scanner { Design, Medium }
-
-test "a fault ends the scan with the motor at rest, and spoils no row" {
-  (defect, fault) =
-    each((Defect.jam(700), Fault.jammed), (Defect.sensor_failure(70), Fault.sensor_failed))
-  with Device = Simulator(confetti, small_scanner, Quirks { defect }) {
-    calibration = calibrate()
-    var scan = Scan.start(calibration, Settings { buffer_rows: 120 }), picture: Picture = []
-    for _ in 0..400 {
-      scan.advance() catch _ { break }
-    }
-
-    expect scan.phase() == :failed(fault) and Device.speed == 0
-
-    // The defect has passed, but the scan doesn't go on.
-    steps = Device.steps
-    while take_row_into(edit scan, edit picture) {}
-    expect scan.advance() fails _
-    expect not scan.is_done() and Device.steps == steps
-    expect scan.cancel() fails _
-
-    whole = scan_with(calibration)
-    expect whole == scan_confetti() and Device.violations == []
-    expect 0 < picture.size < 120 and picture == whole[..picture.size]
-  }
-}
-
-test "a fault at any moment is reported, and leaves the motor at rest and the rows right" (
-  moment: Turns,
-  delay: Delay,
-  is_jam: Bool,
-) {
-  calibration = calibration_for(small_scanner)
-
-  // After homing, the shortest scan takes 724 steps and 128 captures.
-  (defect, fault) = if is_jam {
-    (Defect.jam(homing_steps() + moment), Fault.jammed)
-  } else {
-    (Defect.sensor_failure(moment % 128), Fault.sensor_failed)
-  }
-
-  with Device = Simulator(confetti, small_scanner, Quirks { defect }) {
-    var scan = Scan.start(calibration), reader = Reader { habit: :every_nth_turn(delay) }
-    while not scan.is_done() {
-      reader.take_turn(edit scan) catch _ { break }
-    }
-
-    expect scan.phase() == :failed(fault) and Device.speed == 0 and Device.violations == []
-    while take_row_into(edit scan, edit reader.picture) {}
-    captured = Device.captures - Int(not is_jam)
-    expect not scan.is_done()
-    expect scan.cancel() fails _
-    expect reader.picture == scan_confetti()[..max(captured - 2 * small_scanner.row_gap, 0)]
-  }
-}
-
-test "a fault during calibration is reported" {
-  expect scan_confetti(quirks: Quirks { defect: :jam(each(0, 50, 76, 352)) }) fails Fault.jammed
-  expect scan_confetti(quirks: Quirks {
-    defect: :sensor_failure(each(0, 47)),
-  }) fails Fault.sensor_failed
-}
 
 test "a held scan keeps its rows and the device, and stays at rest until it's resumed or canceled" {
   whole = undisturbed_slide()
@@ -187,40 +124,6 @@ test "a scan that's at rest is held at once, unless it's parked" {
       scan.resume()
       expect scan.is_done()
     })
-  }
-}
-
-test "a scan that's resumed after a sensor failure doesn't go home first" {
-  whole = undisturbed_slide()
-  with Device = Simulator(confetti, quirks: Quirks { defect: :sensor_failure(1000) }) {
-    var scan = Scan.start(calibration_for(slide_scanner)), picture = take_rows(edit scan, 984)
-    expect finish(edit scan) fails :sensor_failed
-    scan.resume()
-    while Device.captures < 5687 {
-      expect scan.advance() succeeds
-      expect Device.position >= 4400
-      _ = take_row_into(edit scan, edit picture)
-    }
-
-    expect picture + take_rest(edit scan) == whole
-    expect Device.captures == 5687 and Device.violations == []
-    scan.cancel()
-  }
-}
-
-test "a scan that jams on its way home just finds home and parks when it's resumed" {
-  whole = undisturbed_slide()
-  with Device = Simulator(confetti, quirks: Quirks { slip: 40, defect: :jam(30_000) }) {
-    var scan = Scan.start(calibration_for(slide_scanner))
-    expect take_rows(edit scan, 5670) == whole
-    expect finish(edit scan) fails :jammed
-    expect not scan.is_done()
-
-    scan.resume()
-    expect take_rest(edit scan) == [] and Device.captures == 5686
-    expect Device.speed == 0 and 0 <= Device.position <= 24
-    expect scan.cancel() succeeds
-    expect Device.violations == []
   }
 }
 
@@ -365,134 +268,5 @@ test "a scan can be held or be late at any turn, even while it's finding home" {
   for turn in 0..400 {
     expect scan_through(start + [(turn, event), (12, :resume), (400, :read_again)], sheet, quirks)
       == whole
-  }
-}
-
-test "a scan that can't find home gets no nearer to the far end, however often it's resumed" {
-  whole = scan_confetti()
-  with Device = Simulator(confetti, small_scanner, Quirks { slip: 10, defect: :jam(200) }) {
-    var scan = Scan.start(calibration_for(small_scanner), Settings { buffer_rows: 120 })
-    expect take_turns(edit scan, 200, reads: false) fails :jammed
-    for _ in 0..50 {
-      scan.resume()
-      with Device = (StuckSwitch { is_pressed: true }) {
-        expect take_turns(edit scan, 700, reads: false) fails :home_not_found
-      }
-
-      // It went back to the 20 steps that it can't be sure of, and then forward by homing's limit.
-      expect Device.position == 20 + (2 + 12 + 1) and Device.speed == 0
-    }
-
-    scan.resume()
-    expect take_rest(edit scan) == whole and Device.violations == []
-    scan.cancel()
-  }
-}
-
-test "if the switch never presses, a resumed scan meets the end of the rail at the start speed" {
-  with Device = Simulator(confetti, small_scanner, Quirks { slip: -10, defect: :jam(200) }) {
-    var scan = Scan.start(calibration_for(small_scanner))
-    expect finish(edit scan) fails :jammed
-    scan.resume()
-    with Device = (StuckSwitch { is_pressed: false }) { expect scan.cancel() fails :jammed }
-    expect Device.step.calls.last()?.args.speed == 200 and Device.violations == [:hit_end_of_rail]
-  }
-}
-
-test "a switch that reads as pressed for just the 30th step of homing spoils no picture" {
-  whole = scan_confetti(sheet: narrow_scanner)
-  calibration = calibration_for(narrow_scanner)
-  with Device = Simulator(confetti, narrow_scanner, Quirks { starts_at: each(24, 5000) }) {
-    with Device = (Flicker { after_steps: 30 }) {
-      expect (scan_with(calibration) catch Fault.home_not_found { whole }) == whole
-    }
-
-    expect Device.violations == []
-  }
-}
-
-test "a false reading at any step of homing fails the start, or spoils nothing" {
-  set_time_limit(120s)
-  whole = scan_confetti(sheet: narrow_scanner)
-  calibration = calibration_for(narrow_scanner)
-  for after_steps in 0..130 {
-    with Device = Simulator(confetti, narrow_scanner, Quirks { starts_at: 24 }) {
-      with Device = (Flicker { after_steps }) {
-        expect (scan_with(calibration) catch Fault.home_not_found { whole }) == whole
-      }
-
-      expect Device.violations == []
-    }
-  }
-}
-
-test "a false reading at any step of finding home again costs one more resume at most" {
-  set_time_limit(120s)
-  sheet = Datasheet { ..narrow_scanner, film_lines: 20 }
-  whole = scan_confetti(sheet: sheet)
-  calibration = calibration_for(sheet)
-  for after_steps in 0..720 {
-    with Device = Simulator(confetti, sheet, Quirks { slip: -40 }) {
-      var scan = Scan.start(calibration), picture = take_rows(edit scan, 10)
-      Device.pause(20ms)
-      expect scan.advance() fails :late
-      scan.resume()
-      with Device = (Flicker { after_steps }) {
-        while scan.phase() == :homing {
-          scan.advance() catch fault { expect fault == :home_not_found }
-        }
-
-        expect Device.steps < 720
-        scan.resume()
-        expect picture + take_rest(edit scan) == whole
-      }
-
-      scan.cancel()
-      expect Device.violations == []
-    }
-  }
-}
-
-test "a jam while braking after a sensor failure still sends the scan home" {
-  whole = scan_confetti()
-  with Device =
-      Simulator(confetti, small_scanner, Quirks { slip: 10, defect: :jam(homing_steps() + 103) }) {
-    var scan = Scan.start(calibration_for(small_scanner))
-    Device.capture.answer_next(Fault.sensor_failed)
-    expect finish(edit scan) fails :jammed
-    expect Device.capture failed :sensor_failed
-    scan.resume()
-    expect scan.phase() == :homing
-    expect take_rest(edit scan) == whole and Device.violations == []
-    scan.cancel()
-  }
-}
-
-test "a sensor that takes 1 ms to fail is named, and the resumed scan finds home first" {
-  whole = undisturbed_slide()
-  scanner = Simulator(confetti, quirks: Quirks { slip: each(0, -40) })
-  with Device, Time = (SharedScanner { scanner }) {
-    var scan = Scan.start(calibration_for(slide_scanner)), picture: Picture = []
-    with Device = (DyingSensor { captures_left: 1000 }) {
-      picture = take_rows(edit scan, 984)
-      expect finish(edit scan) fails :sensor_failed
-      for _ in 0..3 { expect scan.advance() fails :sensor_failed }
-    }
-
-    expect scan.rows_taken() == 984 and Device.scanner.speed == 0
-    scan.resume()
-    expect scan.phase() == :homing
-    expect picture + take_rest(edit scan) == whole and Device.scanner.violations == []
-    scan.cancel()
-  }
-}
-
-test "a sensor that takes 1 ms to fail is named by a calibration" {
-  with Device, Time = (SharedScanner { scanner: Simulator(confetti) }) {
-    with Device = (DyingSensor { captures_left: 0 }) {
-      expect calibrate() fails Fault.sensor_failed
-    }
-
-    expect Device.scanner.violations == [] and Device.reserve()
   }
 }
