@@ -120,7 +120,10 @@ fn measure_dusty(darks: [u16] = [], whites: [u16] = []) -> Calibration {
   by_line =
     List.filled_by(64, line => if line < 32 { darks.get(line) } else { whites.get(line - 32) })
   with Device = Simulator(confetti, slide_scanner) {
-    with Device = (AlteredStrips { colors: [:red], cells: [5], by_line }) { calibrate() }
+    dust = AlteredStrips { colors: [:red], cells: [5], by_line }
+    calibration = with Device = take dust { calibrate() }
+    expect Device.violations == []
+    calibration
   }
 }
 
@@ -129,6 +132,12 @@ test "a speck of dust on either strip changes no level" {
   (on_white, on_dark) = each((1, 1), (8, 8), (16, 15))
   expect measure_dusty(whites: List.filled(on_white, u16(4000))).levels == clean
   expect measure_dusty(darks: List.filled(on_dark, u16(20_000))).levels == clean
+}
+
+test "dust on half of the dark strip becomes the cell's dark level" {
+  expect measure_dusty().cells(:red)[5] == CellLevels { dark: 3764, white: 51_279 }
+  dusty = measure_dusty(darks: List.filled(16, u16(20_000)))
+  expect dusty.cells(:red)[5] == CellLevels { dark: 20_000, white: 51_279 }
 }
 
 test "a cell that's dark on most of the white strip is dead" {

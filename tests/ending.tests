@@ -190,3 +190,30 @@ test "a lent scan that has already failed leaves the carriage where it is" {
     expect Device.scanner.steps == 200 and Device.reserve()
   }
 }
+
+// Lends a scan to work that takes each row as it comes, ignores a fault, and returns how many rows
+// it had.
+fn count_rows_until_fault(resumes: Bool) -> Int {
+  with_scan(calibration_for(slide_scanner), Settings {}, scan => {
+    _ = finish(edit scan) catch _ {}
+    if resumes { scan.resume() }
+    scan.rows_taken()
+  })
+}
+
+test "work that ignores a failure of the sensor doesn't hide it from the caller" {
+  with Device = Simulator(confetti, quirks: Quirks { defect: :sensor_failure(5000) }) {
+    expect count_rows_until_fault(resumes: false) fails Fault.sensor_failed
+    expect Device.speed == 0 and Device.position == 20_550
+    expect Device.violations == [] and Device.reserve()
+  }
+}
+
+test "work that resumes a failed scan just before it returns gets its result, and the carriage home" {
+  with Device = Simulator(confetti, quirks: Quirks { defect: :sensor_failure(5000) }) {
+    expect count_rows_until_fault(resumes: true) == 4984
+    expect Device.speed == 0 and Device.position == 24
+    expect Device.steps == 41_200 and Device.captures == 5001
+    expect Device.violations == [] and Device.reserve()
+  }
+}

@@ -1,6 +1,6 @@
 // Holding a scan, and how a resumed one sets off again.
 
-import filmscan { Scan, Settings, calibrate, with_scan }
+import filmscan { Area, Scan, Settings, calibrate, with_scan }
 import filmscan/device { Device, Fault }
 import filmscan/simulator { Simulator, slide_scanner }
 import ./fixtures { confetti, small_scanner }
@@ -151,5 +151,22 @@ test "a resumed scan doesn't wait for room if all of its rows fit" {
     expect scan.phase() == :parked and scan.stops() == 0
     expect picture + take_rest(edit scan) == whole and Device.violations == []
     scan.cancel()
+  }
+}
+
+test "a resumed scan of five rows parks without any of them being taken" {
+  top_rows = undisturbed_slide()[..5]
+  area = Area { left: 0, top: 0, width: slide_scanner.cells, height: 5 }
+  with Device = Simulator(confetti) {
+    with_scan(calibration_for(slide_scanner), Settings { area }, scan => {
+      while Device.captures < 19 { scan.advance() }
+      hold_until_held(edit scan)
+      scan.resume()
+      while scan.phase() != :parked and Device.elapsed < 1m { scan.advance() }
+      expect scan.phase() == :parked and scan.stops() == 0 and Device.captures == 21
+      expect finish(edit scan) == top_rows
+    })
+
+    expect Device.violations == []
   }
 }

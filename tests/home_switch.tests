@@ -2,11 +2,12 @@
 
 import filmscan { Scan, Settings }
 import filmscan/device { Datasheet, Device, Fault }
-import filmscan/simulator { Quirks, Simulator }
+import filmscan/simulator { Quirks, Simulator, slide_scanner }
 import ./devices { StuckSwitch }
 import ./fixtures { Flicker, confetti, narrow_scanner, small_scanner }
 import ./helpers {
   calibration_for, finish, scan_confetti, scan_with, take_rest, take_rows, take_turns,
+  undisturbed_slide,
 }
 
 test "a scan that can't find home gets no nearer to the far end, however often it's resumed" {
@@ -49,6 +50,19 @@ test "a switch that reads as pressed for just the 30th step of homing spoils no 
     }
 
     expect Device.violations == []
+  }
+}
+
+test "a false reading at the far end of the rail fails the start, and the next scan is unharmed" {
+  calibration = calibration_for(slide_scanner)
+  with Device = Simulator(confetti, quirks: Quirks { starts_at: 23_400 }) {
+    with Device = (Flicker { after_steps: 0 }) {
+      expect scan_with(calibration) fails Fault.home_not_found
+    }
+
+    expect Device.steps == 1 and Device.speed == 0 and Device.violations == [:hit_end_of_rail]
+    expect scan_with(calibration) == undisturbed_slide()
+    expect Device.violations == [:hit_end_of_rail]
   }
 }
 

@@ -5,7 +5,8 @@ import filmscan/device { Datasheet, Device, Fault, Motor }
 import filmscan/simulator { Quirks, Simulator, slide_scanner }
 import ./fixtures { confetti }
 import ./helpers {
-  Picture, Wait, calibration_for, scan_confetti, take_row_into, undisturbed_preview, worst_error,
+  Picture, Wait, calibration_for, scan_confetti, scan_with, take_row_into, undisturbed_preview,
+  worst_error,
 }
 import ./random_scanner { Design, Medium, Small }
 
@@ -32,6 +33,14 @@ fn scan_for_computer(time_per_row: Duration) -> Pacing {
 
 test "a computer that keeps up gets top speed and no stops" {
   expect scan_for_computer(2ms) == Pacing { stops: 0, speed: 2000 }
+}
+
+test "a whole slide takes just under 24 seconds, homing included" {
+  with Device = Simulator(confetti) {
+    _ = scan_with(calibration_for(slide_scanner))
+    expect Device.steps == 46_680 and Device.captures == 5686 and Device.elapsed == 23_943_142us
+    expect Device.position == 24 and Device.violations == []
+  }
 }
 
 test "a scan slows until the computer keeps up, and tries the next speed less and less often" {
