@@ -3,7 +3,7 @@
 import filmscan { Area, Scan, Settings, calibrate, with_scan }
 import filmscan/device { Datasheet, Device, Fault, Motor }
 import filmscan/simulator { Quirks, Simulator, slide_scanner }
-import ./fixtures { confetti }
+import ./fixtures { confetti, narrow_scanner }
 import ./helpers {
   Picture, Wait, calibration_for, scan_confetti, scan_with, take_row_into, undisturbed_preview,
   worst_error,
@@ -14,7 +14,7 @@ data Pacing { stops: Int, speed: Int }
 
 // Scans 2,000 rows for a computer that takes `time_per_row` over each, by the simulator's clock.
 fn scan_for_computer(time_per_row: Duration) -> Pacing {
-  with Device = Simulator(confetti, Datasheet { ..slide_scanner, cells: 1 }) {
+  with Device = Simulator(confetti, narrow_scanner) {
     area = Area { left: 0, top: 0, width: 1, height: 2000 }
     with_scan(calibrate(), Settings { area }, scan => {
       var picture: Picture = [], ready_at = 0s
