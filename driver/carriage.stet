@@ -32,7 +32,7 @@ pub type Carriage {
   claim match @homing {
     :settling => @level == 0
     :approaching => @level == 0 or (@direction == :backward and @position >= @level - 1)
-    :creeping(direction, _, _) => @level == 0 or (@direction == direction and @level == 1)
+    :creeping(creep) => @level == 0 or (@direction == creep.direction and @level == 1)
     :found => 0 <= @position <= @motor.travel and @rail_ahead(@direction) >= @level - 1
   }
 
@@ -227,7 +227,7 @@ fn Carriage.step(edit self, direction: Direction, level: Level) fails Fault {
   proved require match @homing {
     :settling => false
     :approaching => direction == :backward and @position >= level
-    :creeping(way, _, _) => direction == way and level == 1
+    :creeping(creep) => direction == creep.direction and level == 1
     :found => @rail_ahead(direction) >= level
   }
 
@@ -242,9 +242,7 @@ fn Carriage.step(edit self, direction: Direction, level: Level) fails Fault {
   }
 
   // Only a creep, which has the switch to go by, may step without being sure that there's rail.
-  claim before Device.step(way, _) {
-    old @homing is :creeping(_, _, _) or (old self).has_rail_for(way)
-  }
+  claim before Device.step(way, _) { old @homing is :creeping(_) or (old self).has_rail_for(way) }
 
   claim if fails {
     @is_lost() and @moves == old @moves + [:dead_stop(@motor.max_slip)]

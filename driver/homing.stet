@@ -1,22 +1,31 @@
 // Finds home, when a sweep starts and again whenever the carriage may have slipped.
+//
+// The search goes back at speed as far as is safe, and then makes two passes. Each creeps backward
+// onto the switch and then forward off it, so positions don't depend on how much slack the gears
+// really have. Both have to end at the same count, and one false reading can only spoil one of
+// them. Reading again wouldn't do, since the switch may be wrong until the next step, and nor would
+// stepping on, since it may be wrong right beside home.
 
 part of carriage
 
-// How far the search for home has got. It creeps backward onto the switch and then forward off it,
-// so positions don't depend on how much slack the gears really have.
+// How far the search for home has got.
 type Homing =
   | settling     // The motor may have only just stopped, and has to rest before it reverses.
   | approaching  // Going back at speed, as far as it's sure that there's rail.
-  | creeping(direction: Direction, steps_left: Size, pass: Pass)
+  | creeping(Creep)
   | found
 
-// The search makes two passes onto the switch and off it, which have to end at the same count. One
-// false reading can only spoil one of them. Reading again wouldn't do, since the switch may be
-// wrong until the next step, and nor would stepping on, since it may be wrong right beside home.
-type Pass =
-  | unmoved  // The first, before any step of it.
-  | first
-  | second(first_ended_at: Int)
+// Half of a pass, which steps one way at the start speed until the switch changes.
+type Creep {
+  direction: Direction,
+  pass: Pass,
+  steps_left: Size,
+
+  // Whether this search has crept at all yet. It's only kept to judge a jam, in `may_be_at_end`.
+  has_crept: Bool,
+}
+
+type Pass = first | second(first_ended_at: Int)
 
 // Finds the home switch from wherever the carriage was left.
 pub fn Carriage.home(motor: Motor) -> Carriage fails Fault {
@@ -85,29 +94,31 @@ pub fn Carriage.seek_home(edit self) fails Fault {
 
   // A creep only steps toward home, from the side that the switch has just said that it's on.
   claim before Device.step(way, speed) {
-    if old @homing is :creeping(_, _, _) {
+    if old @homing is :creeping(_) {
       speed == old @motor.start_speed and switch_said(way == :forward)
     }
   }
 
   // Home is only found by creeping onto the switch and then off it, twice, with no dead stop in
   // between, and coming off it at the same count both times.
-  claim if @homing is :creeping(:forward, _, _) {
-    old @homing is :creeping(_, _, _) and switch_said(is_pressed: true)
+  claim if @homing is :creeping(creep) and creep.direction == :forward {
+    old @homing is :creeping(_) and switch_said(is_pressed: true)
   }
 
-  claim if @homing is :creeping(way, _, :second(first_ended_at)) {
-    match old @homing {
-      :creeping(_, _, :second(earlier)) => first_ended_at == earlier
-      :creeping(:forward, _, _) =>
-        switch_said(is_pressed: false) and first_ended_at == @position and way == :backward
-      else => false
+  claim if @homing is :creeping(creep) and creep.pass is :second(first_ended_at) {
+    old @homing is :creeping(earlier) and match earlier.pass {
+      :second(_) => creep.pass == earlier.pass
+      :first => earlier.direction == :forward
+        and switch_said(is_pressed: false)
+        and first_ended_at == @position
+        and creep.direction == :backward
     }
   }
 
   claim if (old self).is_lost() and not @is_lost() {
-    old @homing is :creeping(:forward, _, :second(first_ended_at))
-      and first_ended_at == old @position
+    old @homing is :creeping(creep)
+      and creep.direction == :forward
+      and creep.pass == :second(old @position)
       and switch_said(is_pressed: false)
       and @rests_at(0)
   }
@@ -117,24 +128,12 @@ pub fn Carriage.seek_home(edit self) fails Fault {
       @rest()
       @homing = :approaching
     }
-    :approaching => if @position > 0 or @level > 0 {
-      @step_toward(0)
+    :approaching if @position > 0 or @level > 0 => @step_toward(0)
+    :approaching => @homing = start_creep(@motor, :backward, :first, has_crept: false)
+    :creeping(creep) => if not is_past_switch(creep.direction) and creep.steps_left > 0 {
+      @step_creep(creep)
     } else {
-      @homing = creep(@motor, :backward, :unmoved)
-    }
-    :creeping(direction, steps_left, pass) => if not is_past_switch(direction) and steps_left > 0 {
-      may_be_at_end = @may_be_at_end(direction, pass)
-      @step(direction, 1) catch :jammed {
-        fail if may_be_at_end and is_past_switch(direction) {
-          Fault.home_not_found
-        } else {
-          Fault.jammed
-        }
-      }
-
-      @homing = :creeping(direction, steps_left - 1, if pass == :unmoved { :first } else { pass })
-    } else {
-      @end_creep(direction, pass)
+      @end_creep(creep)
     }
     :found => {}
   }
@@ -142,45 +141,8 @@ pub fn Carriage.seek_home(edit self) fails Fault {
 
 spec fn switch_said(is_pressed: Bool) -> Bool { last Device.is_behind_home returned is_pressed }
 
-// Whether a creep from here has jammed where the rail may end, and the switch now says that it was
-// going the wrong way. That's put down to a false reading, and isn't reported as a jam.
-pub spec fn Carriage.was_misled(self) -> Bool {
-  @homing is :creeping(way, _, pass)
-    and @may_be_at_end(way, pass)
-    and Device.step failed :jammed
-    and switch_said(is_pressed: way == :backward)
-}
-
-// Whether one false reading could send a creep's next step into the end of the rail. Either the
-// carriage began there, or the switch is pressed for only the rail's last step.
-fn Carriage.may_be_at_end(self, direction: Direction, pass: Pass) -> Bool {
-  match direction {
-    :forward => pass == :unmoved
-    :backward => @position <= -@motor.behind_home and (pass == :unmoved or @motor.behind_home == 1)
-  }
-}
-
-fn Carriage.end_creep(edit self, direction: Direction, pass: Pass) fails Fault {
-  proved require @homing is :creeping(_, _, _)
-
-  @rest()
-  passes_differ = direction == :forward and pass is :second(ended_at) and ended_at != @position
-  if passes_differ or not is_past_switch(direction) {
-    @homing = :settling
-    fail Fault.home_not_found
-  }
-
-  if direction == :backward {
-    @homing = creep(@motor, :forward, pass)
-  } else if pass is :second(_) {
-    self = Carriage { motor: @motor, position: 0, level: 0, direction, homing: :found }
-  } else {
-    @homing = creep(@motor, :backward, :second(@position))
-  }
-}
-
-fn creep(motor: Motor, direction: Direction, pass: Pass) -> Homing {
-  :creeping(direction, creep_limit(motor, direction), pass)
+fn start_creep(motor: Motor, direction: Direction, pass: Pass, has_crept: Bool) -> Homing {
+  :creeping(Creep { direction, pass, steps_left: creep_limit(motor, direction), has_crept })
 }
 
 // The most steps that it can take to get past the switch, from anywhere on the other side of it.
@@ -193,6 +155,78 @@ fn is_past_switch(direction: Direction) -> Bool {
   Device.is_behind_home() == (direction == :backward)
 }
 
+fn Carriage.step_creep(edit self, creep: Creep) fails Fault {
+  proved require @homing == :creeping(creep), creep.steps_left > 0
+
+  // This is asked first, since a jam changes the count.
+  may_be_at_end = @may_be_at_end(creep)
+  @step(creep.direction, 1) catch :jammed { fail name_jam(creep.direction, may_be_at_end) }
+  @homing = :creeping(Creep { ..creep, steps_left: creep.steps_left - 1, has_crept: true })
+}
+
+// Stops a creep that has passed the switch or run out of steps. If it didn't end where it should,
+// the search gives up, and any later one starts over.
+fn Carriage.end_creep(edit self, creep: Creep) fails Fault {
+  proved require @homing is :creeping(_)
+
+  @rest()
+  if creep.contradicts_first_pass(@position) or not is_past_switch(creep.direction) {
+    @homing = :settling
+    fail Fault.home_not_found
+  }
+
+  @move_on_from(creep)
+}
+
+// Whether ending this creep at `position` would end the second pass somewhere other than the first.
+fn Creep.contradicts_first_pass(self, position: Int) -> Bool {
+  @direction == :forward and @pass is :second(first_ended_at) and first_ended_at != position
+}
+
+// Turns around for the search's next creep. After the last, the count starts again from here.
+fn Carriage.move_on_from(edit self, creep: Creep) {
+  proved require @homing is :creeping(_), @level == 0
+
+  match (creep.direction, creep.pass) {
+    (:backward, pass) => @homing = start_creep(@motor, :forward, pass, creep.has_crept)
+    (:forward, :first) =>
+      @homing = start_creep(@motor, :backward, :second(@position), has_crept: true)
+    (:forward, :second(_)) => self = Carriage {
+      motor: @motor,
+      position: 0,
+      level: 0,
+      direction: :forward,
+      homing: :found,
+    }
+  }
+}
+
+// A false reading at the very end of the rail sends a creep into it, which jams the motor. So if a
+// creep jams where the rail may end, and the switch now says that it was going the wrong way, the
+// switch is to blame.
+fn name_jam(direction: Direction, may_be_at_end: Bool) -> Fault {
+  if may_be_at_end and is_past_switch(direction) { :home_not_found } else { :jammed }
+}
+
+// Whether one false reading could send a creep's next step into the end of the rail. Either the
+// carriage began there, or the switch is pressed for only the rail's last step.
+fn Carriage.may_be_at_end(self, creep: Creep) -> Bool {
+  match creep.direction {
+    :forward => not creep.has_crept
+    :backward =>
+      @position <= -@motor.behind_home and (not creep.has_crept or @motor.behind_home == 1)
+  }
+}
+
+// Whether a creep from here has met a jam that's put down to a false reading. The claims go by
+// this, which reads what the device answered, and not by `name_jam`.
+pub spec fn Carriage.was_misled(self) -> Bool {
+  @homing is :creeping(creep)
+    and @may_be_at_end(creep)
+    and Device.step failed :jammed
+    and switch_said(is_pressed: creep.direction == :backward)
+}
+
 // A limit on the calls of `seek_home` that are still to come.
 pub spec fn Carriage.moves_to_find_home(self) -> Int {
   claim result >= 0
@@ -203,8 +237,8 @@ pub spec fn Carriage.moves_to_find_home(self) -> Int {
   this_pass = match @homing {
     :settling => 2 + approach + both_creeps
     :approaching => 1 + approach + both_creeps
-    :creeping(:backward, steps_left, _) => steps_left + 1 + leaving
-    :creeping(:forward, steps_left, _) => steps_left + 1
+    :creeping(creep) if creep.direction == :backward => creep.steps_left + 1 + leaving
+    :creeping(creep) => creep.steps_left + 1
     :found => 0
   }
 
@@ -212,17 +246,19 @@ pub spec fn Carriage.moves_to_find_home(self) -> Int {
 }
 
 spec fn Carriage.has_pass_to_come(self) -> Bool {
-  @homing is not (:creeping(_, _, :second(_)) | :found)
+  if @homing is :creeping(creep) { creep.pass == :first } else { @is_lost() }
 }
 
+// The most steps forward that this pass may still take.
 spec fn Carriage.forward_steps_in_pass(self) -> Int {
   match @homing {
-    :creeping(:forward, steps_left, _) => steps_left
+    :creeping(creep) if creep.direction == :forward => creep.steps_left
     :found => 0
     else => creep_limit(@motor, :forward)
   }
 }
 
+// The same, for the whole search.
 spec fn Carriage.forward_steps_left(self) -> Int {
   @forward_steps_in_pass() + if @has_pass_to_come() { creep_limit(@motor, :forward) } else { 0 }
 }
