@@ -238,6 +238,9 @@ fn bring_home(edit carriage: Carriage, rides_out_late: Bool) fails Fault {
   }
 }
 
+// Takes one turn, and records any fault. A step that fails breaks the Sweep's claims until that's
+// done, and no method may return with them broken, so what can fail here is given just the
+// carriage.
 fn Sweep.follow_phase(edit self, room: Room) -> Bool fails Fault {
   claim if succeeds and result { was_captured_at(old @first_at + old @captured * old @pitch) }
 
@@ -248,7 +251,21 @@ fn Sweep.follow_phase(edit self, room: Room) -> Bool fails Fault {
       if @carriage.rests_at(mark) { @phase = :waiting }
     }
     :waiting => if room == :plenty { @phase = :running } else { @carriage.rest() }
-    :running => return @run(room)
+    :running => {
+      line_at = @next_line_at()
+      @carriage.run_forward(@pace.level)
+      if @carriage.position < line_at { return false }
+      if room == :full {
+        @pace.note_stop(@captured)
+        @phase = :positioning
+        return false
+      }
+
+      capture_or_brake(edit @carriage)
+      @captured += 1
+      @phase = phase_after_line(edit @pace, @captured, @lines)
+      return true
+    }
     :parking => {
       @carriage.step_toward(0)
       if @carriage.rests_at(0) { @phase = :parked }
@@ -273,38 +290,20 @@ fn Sweep.follow_phase(edit self, room: Room) -> Bool fails Fault {
 
 fn Sweep.next_line_at(self) -> Int { @first_at + @captured * @pitch }
 
-fn Sweep.run(edit self, room: Room) -> Bool fails Fault {
-  proved require @phase == :running
-  claim if succeeds and result { was_captured_at(old @first_at + old @captured * old @pitch) }
+// If the sensor fails, the carriage brakes to rest, and only a jam on the way is reported instead.
+fn capture_or_brake(edit carriage: Carriage) fails Fault {
+  proved require not carriage.is_lost(), carriage.is_steady()
 
-  line_at = @next_line_at()
-  @carriage.run_forward(@pace.level) catch fault {
-    @phase = :failed(fault)
-    fail fault
-  }
-
-  if @carriage.position < line_at { return false }
-  if room == :full {
-    @pace.note_stop(@captured)
-    @phase = :positioning
-    return false
-  }
-
-  @carriage.capture() catch fault {
-    @phase = :failed(fault)
-
+  carriage.capture() catch fault {
     // A sensor that's slow to fail makes braking late. The carriage remembers that it may have
     // slipped.
-    @carriage.brake() catch :late {}
+    carriage.brake() catch :late {}
     fail fault
   }
+}
 
-  @captured += 1
-  if @captured == @lines {
-    @phase = :parking
-  } else if @pace.speed_up_if_due(@captured) {
-    @phase = :positioning
-  }
-
-  true
+// A sweep runs on from a line, unless that was its last, or it speeds up and needs a new run-up.
+fn phase_after_line(edit pace: Pace, captured: Size, lines: Size) -> Phase {
+  if captured == lines { return :parking }
+  if pace.speed_up_if_due(captured) { :positioning } else { :running }
 }
