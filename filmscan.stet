@@ -359,12 +359,14 @@ pub fn Scan.cancel(take self) fails Fault uses Device {
   @end(rides_out_late: false)
 }
 
+// Ends a scan, for both `cancel` and `with_scan`. It takes the carriage home unless the scan has
+// failed, frees the device, and then reports any fault.
 fn Scan.end(take self, rides_out_late: Bool) fails Fault {
   claim never uses Device.capture
   claim never uses Device.step except [Carriage.step]
   claim never uses Device.rest except [Carriage.rest]
   claim if succeeds {
-    any Sweep.cancel(canceled, _) returned _ { is_home(canceled.carriage) }
+    last Sweep.cancel(ended) returned _ and ended.phase == :parked and is_home(ended.carriage)
   }
 
   // It passes over one late step if it's asked to, and never any other step that fails.
@@ -377,7 +379,7 @@ fn Scan.end(take self, rides_out_late: Bool) fails Fault {
   }
 
   // It neither moves nor frees another machine.
-  claim before Sweep.cancel(_, _) { is_machine_of((old @aligner).calibration) }
+  claim before Sweep.cancel(_) { is_machine_of((old @aligner).calibration) }
   claim before Device.release { is_machine_of((old @aligner).calibration) }
 
   // It frees the device however it ends, but not until it has finished with the motor.
@@ -386,14 +388,17 @@ fn Scan.end(take self, rides_out_late: Bool) fails Fault {
   claim before Device.rest { Device.release never called }
 
   @check_machine()
-  @sweep.cancel(rides_out_late) catch fault {
-    Scan { .. } = take self
-    Device.release()
-    fail fault
+  if @sweep.phase is not :failed(_) {
+    @sweep.cancel()
+
+    // The carriage may have slipped, so the second try finds home as a resumed scan does.
+    if rides_out_late and @sweep.phase == :failed(:late) { @sweep.cancel() }
   }
 
+  last_phase = @sweep.phase
   Scan { .. } = take self
   Device.release()
+  if last_phase is :failed(fault) { fail fault }
 }
 
 spec fn is_home(carriage: Carriage) -> Bool {

@@ -216,26 +216,14 @@ fn next_leg(carriage: Carriage, lines_left: Int) -> Phase {
   if carriage.is_lost() { :homing } else if lines_left > 0 { :positioning } else { :parking }
 }
 
-// Cuts the sweep short at the lines that it has, and returns once the carriage is home.
-pub fn Sweep.cancel(edit self, rides_out_late: Bool) fails Fault {
-  claim if succeeds { @phase == :parked }
+// Cuts the sweep short at the lines that it has, and goes home from any phase. It ends up parked,
+// or failed with the fault that stopped it on the way.
+pub fn Sweep.cancel(edit self) {
+  claim @phase is :parked | :failed(_)
 
-  if @phase is :failed(fault) { fail fault }
   @lines = @captured
-  bring_home(edit @carriage, rides_out_late) catch fault {
-    @phase = :failed(fault)
-    fail fault
-  }
-
   @phase = :parked
-}
-
-// If it rides out a late step, which it does once at most, it finds home as a resumed sweep does.
-fn bring_home(edit carriage: Carriage, rides_out_late: Bool) fails Fault {
-  carriage.go_home() catch :late {
-    if not rides_out_late { fail Fault.late }
-    carriage.go_home()
-  }
+  @carriage.go_home() catch fault { @phase = :failed(fault) }
 }
 
 // Takes one turn, and records any fault. A step that fails breaks the Sweep's claims until that's
