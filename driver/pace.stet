@@ -7,6 +7,9 @@ import ./ramp { Level }
 // Three stops within this many lines are frequent.
 const frequent_within = 200
 
+// The lines that a slowed scan captures without a stop before it speeds up, until that doubles.
+const first_wait = 200
+
 pub type Pace {
   pub readonly top_level: Level,
   pub readonly last_start_level: Level,
@@ -20,11 +23,11 @@ pub type Pace {
 
   // The lines that had been captured at the latest stop or change of speed.
   pub readonly calm_since: Size = 0,
-  pub readonly lines_to_wait: Size = 200,
+  pub readonly lines_to_wait: Size = first_wait,
   pub readonly last_change_was_up: Bool = false,
 }
   claim @level == stage(@top_level, @slowings) and @level <= @top_level
-  claim @lines_to_wait >= 200
+  claim @lines_to_wait >= first_wait
 
   // No slowing began at the start speed.
   claim if @slowings > 0 { stage(@top_level, @slowings - 1) > @last_start_level }
