@@ -361,7 +361,7 @@ pub fn Scan.cancel(take self) fails Fault uses Device {
 
 // Ends a scan, for both `cancel` and `with_scan`. It takes the carriage home unless the scan has
 // failed, frees the device, and then reports any fault.
-fn Scan.end(take self, rides_out_late: Bool) fails Fault {
+internal fn Scan.end(take self, rides_out_late: Bool) fails Fault {
   claim never uses Device.capture
   claim never uses Device.step except [Carriage.step]
   claim never uses Device.rest except [Carriage.rest]

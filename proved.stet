@@ -1,7 +1,7 @@
 // Rules about using the package as a whole. Each function here makes the real calls.
 
 import ./device { Color, Datasheet, Device, Direction, Fault, PositiveFigure }
-import ./filmscan { BadCell, BadSettings, Scan, Settings }
+import ./filmscan { BadCell, BadSettings, Calibration, Scan, Settings }
 
 // A device that needs no memory of its own.
 type IdleScanner { sheet: Datasheet }
@@ -44,6 +44,21 @@ pub fn canceling_ends(take scan: Scan) fails Fault uses Device {
   claim terminates
 
   scan.cancel()
+}
+
+// This is `with_scan`'s trip home, from wherever its work left the scan, and through a late step.
+pub fn riding_home_ends(take scan: Scan) fails Fault uses Device {
+  claim terminates
+
+  scan.end(rides_out_late: true)
+}
+
+// Nor does the rest of `with_scan` hang, whether its work returns or fails.
+pub fn lending_ends(calibration: Calibration, settings: Settings) fails BadSettings | Fault
+    uses Device {
+  claim terminates
+
+  filmscan.with_scan(calibration, settings, scan => scan.advance())
 }
 
 // Wherever a scan is, advancing it after a hold brings it to rest, and captures nothing.
