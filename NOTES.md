@@ -21,7 +21,7 @@
 - An area is given in the sensor's own cells and lines, and is refused if it's empty or partly off the slide.
 - A reading that's darker than the dark strip comes out as 0, and one that's brighter than the white strip as 65,535. Samples are linear, with no gamma.
 - A cell is saturated if at least half its readings of the white strip are at full scale.
-- A dead cell is never painted over, and the calibration's failure names it.
+- A cell is dead if its white level is no more than the datasheet's `min_response` above its dark one. It's never painted over, and the calibration's failure names it.
 
 ### Refusals
 - A device that's in use answers `busy` before the settings or the calibration are looked at.
@@ -43,6 +43,8 @@
 - A simulated slip leaves the gears' slack as it was. It ends at the end of the rail, which is no violation.
 
 ### Home
+- A search for home creeps onto the switch and off it twice, at the start speed, and fails with `home_not_found` unless both passes end at the same step. The second pass takes a quarter of a second on the slide scanner.
+- If a creep jams where the rail may end, and the switch then says that it was going the wrong way, the fault is `home_not_found`. Any other jam is `jammed`.
 - After slips, the carriage travels at speed to where home would be if each had been the furthest backward, stops, and creeps from there.
 - Homing's forward limit is the rail behind home, plus the slack, plus one, in each of its two passes. If the switch is still pressed by then, it fails with `home_not_found`. Gears that are much looser than their datasheet fail the same way.
 - A hold doesn't renew homing's limits. Resuming after a fault does, `home_not_found` included, since homing starts over.
