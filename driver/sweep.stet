@@ -226,9 +226,8 @@ pub fn Sweep.cancel(edit self) {
   @carriage.go_home() catch fault { @phase = :failed(fault) }
 }
 
-// Takes one turn, and records any fault. A step that fails breaks the Sweep's claims until that's
-// done, and no method may return with them broken, so what can fail here is given just the
-// carriage.
+// Takes one turn, and records any fault. The helpers that can fail are given just the carriage,
+// since a method of Sweep would have to record the fault too, to keep the type's claims.
 fn Sweep.follow_phase(edit self, room: Room) -> Bool fails Fault {
   claim if succeeds and result { was_captured_at(old @first_at + old @captured * old @pitch) }
 
